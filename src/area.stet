@@ -1,0 +1,61 @@
+// Rectangles of pixels, which are all that the planner knows about where a layer paints.
+
+// The right and bottom edges are outside the area. It's empty unless they're past the other two.
+pub data Area { left: Int, top: Int, right: Int, bottom: Int }
+
+pub const nowhere = Area { left: 0, top: 0, right: 0, bottom: 0 }
+
+pub spec fn Area.has_pixel(self, x: Int, y: Int) -> Bool {
+  @left <= x < @right and @top <= y < @bottom
+}
+
+pub fn Area.is_empty(self) -> Bool { @left >= @right or @top >= @bottom }
+
+pub fn Area.intersection(self, other: Area) -> Area {
+  claim every x: Int, y: Int {
+    result.has_pixel(x, y) == (@has_pixel(x, y) and other.has_pixel(x, y))
+  }
+
+  Area {
+    left: max(@left, other.left),
+    top: max(@top, other.top),
+    right: min(@right, other.right),
+    bottom: min(@bottom, other.bottom),
+  }
+}
+
+// Returns the smallest area that holds both.
+pub fn Area.hull(self, other: Area) -> Area {
+  claim every x: Int, y: Int {
+    if @has_pixel(x, y) or other.has_pixel(x, y) { result.has_pixel(x, y) }
+  }
+
+  if other.is_empty() { return self }
+  if @is_empty() { return other }
+
+  Area {
+    left: min(@left, other.left),
+    top: min(@top, other.top),
+    right: max(@right, other.right),
+    bottom: max(@bottom, other.bottom),
+  }
+}
+
+pub fn Area.overlaps(self, other: Area) -> Bool {
+  claim result == any x: Int, y: Int { @has_pixel(x, y) and other.has_pixel(x, y) }
+
+  common = @intersection(other)
+  prove common.is_empty()
+    or (@has_pixel(common.left, common.top) and other.has_pixel(common.left, common.top))
+  not common.is_empty()
+}
+
+pub fn Area.covers(self, other: Area) -> Bool {
+  claim if result {
+    every x: Int, y: Int {
+      if other.has_pixel(x, y) { @has_pixel(x, y) }
+    }
+  }
+
+  @intersection(other) == other
+}

@@ -1,0 +1,132 @@
+// The artist's export: a tree of layers and groups, listed from the bottom to the top.
+import json { Json }
+import ./area { Area }
+
+pub type Kind = text | shape | image | adjustment | group
+
+pub type Blend =
+  | normal
+  | pass_through
+  | dissolve
+  | darken
+  | multiply
+  | color_burn
+  | linear_burn
+  | darker_color
+  | lighten
+  | screen
+  | color_dodge
+  | linear_dodge
+  | lighter_color
+  | overlay
+  | soft_light
+  | hard_light
+  | vivid_light
+  | linear_light
+  | pin_light
+  | hard_mix
+  | difference
+  | exclusion
+  | subtract
+  | divide
+  | hue
+  | saturation
+  | color
+  | luminosity
+
+pub type Id = Text where not it.is_empty(), "can't be empty"
+pub type Opacity = F64 where 0.0 <= it <= 1.0, "must be from 0 to 1"
+pub type Priority = Int where it >= 0
+
+pub data Canvas { width: u32, height: u32 } where width > 0 and height > 0, "can't be empty"
+
+pub data Bounds { x: i32, y: i32, width: u32, height: u32 }
+
+// A mask hides all that's outside its bounds, and any amount of what's inside them.
+pub data Mask { bounds: Bounds? }
+
+pub data Node {
+  id: Id,
+  kind: Kind,
+  bounds: Bounds?,
+  visible: Bool = true,
+  opacity: Opacity = 1.0,
+  blend: Blend?,
+  mask: Mask?,
+  clipped: Bool = false,
+  opaque: Bool = false,
+  priority: Priority = 0,
+  required: Bool = false,
+  content: json.RawJson?,
+  layers: List<Node> = [],
+}
+
+pub data Design { canvas: Canvas, layers: List<Node> }
+
+pub Design is Json
+
+pub table Mistake   | message: Str {
+  repeated_id       | "has the same id as another"
+  no_bounds         | "needs bounds"
+  layers_in_a_layer | "has layers, so its kind has to be group"
+  passes_through    | "isn't a group, so its blend can't be pass_through"
+  field_of_a_layer  | "is a group, so bounds, opaque, priority, required and content go on its layers"
+  opaque_adjustment | "is an adjustment, so it can't be opaque"
+  no_base           | "is clipped, but has no layer beneath it in its group"
+  adjustment_base   | "is clipped to an adjustment, which has no pixels of its own"
+}
+
+pub data InvalidLayer { id: Text, mistake: Mistake }
+
+pub fn Canvas.area(self) -> Area { Area { left: 0, top: 0, right: @width, bottom: @height } }
+
+pub fn Bounds.area(self) -> Area {
+  Area { left: @x, top: @y, right: Int(@x) + @width, bottom: Int(@y) + @height }
+}
+
+// Whether the result depends on what's beneath, beyond just covering it.
+pub fn Blend.mixes(self) -> Bool { self is not :normal | :pass_through }
+
+pub fn Node.blend_mode(self) -> Blend {
+  @blend else if @kind is :group { :pass_through } else { :normal }
+}
+
+fn Node.mistake(self) -> Mistake? {
+  if @kind is :group {
+    is_bare = @bounds is none and @content is none and @priority == 0 and not (@opaque or @required)
+    return if is_bare { none } else { :field_of_a_layer }
+  }
+
+  if not @layers.is_empty() { return :layers_in_a_layer }
+  if @blend_mode() is :pass_through { return :passes_through }
+  if @kind is :adjustment and @opaque { return :opaque_adjustment }
+  if @kind is not :adjustment and @bounds is none { return :no_bounds }
+  none
+}
+
+fn validate(siblings: [Node], edit ids: Set<Text>) {
+  var base_kind: Kind? = none
+  for node in siblings {
+    id = node.id
+    if not ids.add(id) { fail InvalidLayer { id, mistake: :repeated_id } }
+    if node.mistake() is some(mistake) { fail InvalidLayer { id, mistake } }
+
+    if not node.clipped {
+      base_kind = node.kind
+    } else if base_kind is none {
+      fail InvalidLayer { id, mistake: :no_base }
+    } else if base_kind is some(:adjustment) {
+      fail InvalidLayer { id, mistake: :adjustment_base }
+    }
+
+    validate(node.layers, edit ids)
+  }
+}
+
+// An unknown field is an error, since a misspelled blend or mask would spoil the picture unnoticed.
+pub fn parse(source: [u8]) -> Design {
+  design = json.decode_strict<Design>(source, accepts_non_finite: false)
+  var ids = Set<Text>()
+  validate(design.layers, edit ids)
+  design
+}

@@ -1,0 +1,181 @@
+// Flattens a design's tree into its visible layers. What the groups, blends and clipping did is
+// kept as ranges of those layers. From here on, a layer is named by its position, counted from the
+// bottom.
+import json
+import ./area { Area }
+import ./design { Blend, Bounds, Design, Kind, Node, Priority }
+
+pub data Layer {
+  id: Text,
+  kind: Kind,
+  bounds: Bounds?,
+  content: json.RawJson?,
+  priority: Priority,
+  is_required: Bool,
+  area: Area,  // This is where it can show, given the canvas, masks and clipping.
+
+  // These three include what the layer's groups do to it.
+  opacity: F64,
+  is_masked: Bool,
+  is_clipped: Bool,
+}
+
+pub type Action = blend(Blend) | adjust | clip
+
+// The layers in start..end act on those in floor..start, wherever they overlap. An isolated group
+// raises the floor. The owner is the id of the layer or group that has the effect.
+pub data Effect { owner: Text, action: Action, floor: Size, start: Size, end: Size }
+
+// A group with an opacity or a mask, which applies after the layers in start..end are combined.
+pub data Fade { owner: Text, start: Size, end: Size }
+
+pub data Stack {
+  layers: List<Layer> = [],
+  effects: List<Effect> = [],
+  fades: List<Fade> = [],
+  solids: List<Size> = [],  // These layers completely hide what's beneath their areas.
+  hidden: List<Text> = [],
+}
+
+// What a node inherits from the groups around it.
+data Setting {
+  window: Area,
+  floor: Size = 0,
+  opacity: F64 = 1.0,
+  is_masked: Bool = false,
+  is_clipped: Bool = false,
+  is_blended: Bool = false,
+}
+
+// Whether the layer is still editable if nothing is fused with it. The editor has no masks, and
+// applying one leaves a picture, which is a loss for anything but an image.
+pub fn Layer.can_stay_editable(self) -> Bool {
+  not @is_clipped and @kind is not :adjustment and (not @is_masked or @kind is :image)
+}
+
+pub fn Stack.overlap(self, first: Int, second: Int) -> Bool {
+  @layers[first].area.overlaps(@layers[second].area)
+}
+
+// Whether this effect makes the upper layer's result depend on the lower layer.
+pub fn Stack.acts_on(self, effect: Effect, upper: Int, lower: Int) -> Bool {
+  if not (effect.floor <= lower < effect.start <= upper < effect.end) { return false }
+
+  common = @layers[upper].area.intersection(@layers[lower].area)
+  not common.is_empty()
+    and not @solids.any(
+      solid => lower < solid < effect.start and @layers[solid].area.covers(common)
+    )
+}
+
+pub fn flatten(design: Design) -> Stack {
+  var stack = Stack {}
+  stack.add_siblings(design.layers, Setting { window: design.canvas.area() })
+  stack
+}
+
+fn Stack.add_siblings(edit self, siblings: [Node], setting: Setting) {
+  for at, node in siblings {
+    if node.clipped { continue }
+
+    above = siblings[at + 1..]
+    clipped = above[..above.find_where(next => not next.clipped) else above.size]
+    @add_base(node, clipped, setting)
+  }
+}
+
+// A base and the layers that are clipped to it are shown, hidden and blended as one.
+fn Stack.add_base(edit self, base: Node, clipped: [Node], setting: Setting) {
+  start = @layers.size
+  @add_node(base, setting, is_in_clipping: not clipped.is_empty())
+
+  var window = area.nowhere
+  for layer in @layers[start..] { window = window.hull(layer.area) }
+
+  for node in clipped {
+    if not base.visible {
+      @hide(node)
+      continue
+    }
+
+    first = @layers.size
+    @add_node(
+      node,
+      Setting { ..setting, window, floor: start, is_clipped: true },
+      is_in_clipping: true,
+    )
+    @add_effect(node, :clip, floor: start, start: first)
+  }
+
+  if base.blend_mode().mixes() and base.kind is not :adjustment {
+    @add_effect(base, :blend(base.blend_mode()), setting.floor, start)
+  }
+}
+
+// Clipping isolates a group even if what's clipped to it is hidden. Otherwise, hiding some layers
+// in order to render the others would change how those blend.
+fn Stack.add_node(edit self, node: Node, outer: Setting, is_in_clipping: Bool) {
+  if not node.visible { return @hide(node) }
+
+  setting = outer.inside(node)
+  if node.kind is not :group { return @add_layer(node, setting) }
+
+  start = @layers.size
+  is_isolated = is_in_clipping or node.blend_mode() is not :pass_through
+  @add_siblings(node.layers, Setting {
+    ..setting,
+    floor: if is_isolated { start } else { setting.floor },
+  })
+
+  if node.opacity < 1.0 or node.mask is not none {
+    @fades.push(Fade { owner: node.id, start, end: @layers.size })
+  }
+}
+
+fn Setting.inside(self, node: Node) -> Setting {
+  var window = @window
+  if node.bounds is some(bounds) { window = window.intersection(bounds.area()) }
+  if node.mask?.bounds is some(bounds) { window = window.intersection(bounds.area()) }
+
+  Setting {
+    ..self,
+    window,
+    opacity: @opacity * node.opacity,
+    is_masked: @is_masked or node.mask is not none,
+    is_blended: @is_blended or node.blend_mode().mixes(),
+  }
+}
+
+fn Stack.add_layer(edit self, node: Node, setting: Setting) {
+  position = @layers.size
+  @layers.push(Layer {
+    id: node.id,
+    kind: node.kind,
+    bounds: node.bounds,
+    content: node.content,
+    priority: node.priority,
+    is_required: node.required,
+    area: setting.window,
+    opacity: setting.opacity,
+    is_masked: setting.is_masked,
+    is_clipped: setting.is_clipped,
+  })
+
+  shows_through =
+    setting.opacity < 1.0 or setting.is_masked or setting.is_clipped or setting.is_blended
+  if node.opaque and not shows_through { @solids.push(position) }
+  if node.kind is :adjustment { @add_effect(node, :adjust, setting.floor, position) }
+}
+
+// The effect belongs to the layers that have been added since `start`, if there are any.
+fn Stack.add_effect(edit self, owner: Node, action: Action, floor: Size, start: Size) {
+  end = @layers.size
+  if start < end {
+    @effects.push(Effect { owner: owner.id, action, floor, start, end })
+  }
+}
+
+fn Stack.hide(edit self, node: Node) {
+  if node.kind is not :group { @hidden.push(node.id) }
+  for inner in node.layers { @hide(inner) }
+}

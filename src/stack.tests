@@ -1,0 +1,64 @@
+import ./sketch {
+  adjustment, blended, clipped, design_of, faded, group, hidden, image, masked, opaque, strip, text,
+}
+
+test "hiding a group hides its layers, and hiding a base hides what's clipped to it" {
+  stack = flatten(design_of([
+    image("a"),
+    hidden(group("g", [image("b"), group("h", [image("c")])])),
+    clipped(image("d")),
+    group("i", [image("e"), hidden(clipped(image("f")))]),
+  ]))
+
+  expect stack.layers.map(layer => layer.id) == ["a", "e"]
+  expect stack.hidden == ["b", "c", "d", "f"]
+  expect stack.effects.is_empty()
+}
+
+test "the canvas, masks and clipping all narrow where a layer shows" {
+  stack = flatten(design_of([
+    image("a", -50, 500),
+    masked(group("g", [image("b", 10, 60), clipped(image("c", 30, 90))]), strip(0, 40)),
+  ]))
+
+  expect stack.layers.map(layer => (layer.area.left, layer.area.right))
+    == [(0, 100), (10, 40), (30, 40)]
+  expect stack.effects == [Effect { owner: "c", action: :clip, floor: 1, start: 2, end: 3 }]
+  expect stack.fades == [Fade { owner: "g", start: 1, end: 3 }]
+}
+
+test "opacities multiply through groups" {
+  stack = flatten(design_of([faded(0.5, group("g", [faded(0.5, image("a"))]))]))
+  expect stack.layers[0].opacity == 0.25
+}
+
+test "an effect reaches out of a group only if that passes through" {
+  inner = group("g", [image("b"), adjustment("curves")])
+  expect flatten(design_of([image("a"), inner])).effects[0].floor == 0
+  expect flatten(design_of([image("a"), blended(:normal, inner)])).effects[0].floor == 1
+  expect flatten(design_of([image("a"), inner, clipped(image("c"))])).effects[0].floor == 1
+}
+
+test "a base's blend covers what's clipped to it" {
+  stack = flatten(design_of([image("a"), blended(:screen, image("b")), clipped(image("c"))]))
+  expect stack.effects[1]
+    == Effect { owner: "b", action: :blend(:screen), floor: 0, start: 1, end: 3 }
+}
+
+fn reaches_past(card: Node) -> Bool {
+  stack = flatten(design_of([image("back"), card, blended(:screen, image("glow", 20, 30))]))
+  stack.acts_on(stack.effects[stack.effects.size - 1], 2, 0)
+}
+
+test "only a layer that hides the whole overlap stops a blend" {
+  card = opaque(image("card", 20, 30))
+  expect not reaches_past(card)
+  expect reaches_past(image("card", 20, 30)) and reaches_past(opaque(image("card", 21, 30)))
+  expect reaches_past(faded(0.9, group("g", [card]))) and reaches_past(masked(card))
+  expect reaches_past(clipped(card)) and reaches_past(blended(:multiply, group("g", [card])))
+}
+
+test "a mask spoils text for editing, but not an image" {
+  stack = flatten(design_of([masked(group("g", [image("a"), text("b")])), text("c")]))
+  expect stack.layers.map(layer => layer.can_stay_editable()) == [true, false, true]
+}

@@ -53,12 +53,33 @@ pub fn Layer.can_stay_editable(self) -> Bool {
   not @is_clipped and @kind is not :adjustment and (not @is_masked or @kind is :image)
 }
 
+spec fn Stack.shows(self, layer: Int, x: Int, y: Int) -> Bool {
+  0 <= layer < @layers.size and @layers[layer].area.has_pixel(x, y)
+}
+
+pub spec fn Stack.share_a_pixel(self, first: Int, second: Int) -> Bool {
+  any x: Int, y: Int { @shows(first, x, y) and @shows(second, x, y) }
+}
+
+// At some pixel, the effect's upper layer is over the lower one, with nothing solid in between.
+pub spec fn Stack.blends_into(self, effect: Effect, upper: Int, lower: Int) -> Bool {
+  effect.floor <= lower < effect.start <= upper < effect.end and any x: Int, y: Int {
+    @shows(upper, x, y)
+      and @shows(lower, x, y)
+      and every solid in @solids { not (lower < solid < effect.start and @shows(solid, x, y)) }
+  }
+}
+
 pub fn Stack.overlap(self, first: Int, second: Int) -> Bool {
+  claim result == @share_a_pixel(first, second)
+
   @layers[first].area.overlaps(@layers[second].area)
 }
 
 // Whether this effect makes the upper layer's result depend on the lower layer.
 pub fn Stack.acts_on(self, effect: Effect, upper: Int, lower: Int) -> Bool {
+  claim if @blends_into(effect, upper, lower) { result }
+
   if not (effect.floor <= lower < effect.start <= upper < effect.end) { return false }
 
   common = @layers[upper].area.intersection(@layers[lower].area)

@@ -1,0 +1,80 @@
+// Fits a design to an editor, or says why it can't be done.
+import ./editor { Editor }
+import ./fusion { Bond, Fusion, Unit }
+import ./guarantees
+import ./packing { Packing }
+import ./selection { Candidate }
+import ./stack { Stack }
+
+const default_effort = 100_000_000  // This is about a second's search.
+
+// Only `fit` can make one of these.
+pub type Plan {
+  pub readonly outputs: List<List<Int>>,  // Each output layer's source layers, from the bottom.
+  pub readonly bonds: List<Bond?>,
+  pub readonly is_best: Bool,
+}
+
+pub type Refusal =
+  | never_editable(layers: List<Int>, bonds: List<Bond?>)
+  | over_limit(layers_needed: Int)
+
+pub fn fit(stack: Stack, editor: Editor, effort: Int = default_effort) -> Plan {
+  claim if succeeds { guarantees.all_hold(stack, editor, result.outputs) }
+
+  forced = fusion.fuse(stack, editor)
+  units = forced.units
+  required = find_required(stack, forced, editor.max_layers)
+  choice =
+    selection.choose(units, required, find_candidates(stack, units), editor.max_layers, effort)
+  outputs = use_spare_layers(units, choice.apart, editor.max_layers).outputs(units)
+  if not guarantees.are_kept(stack, editor, outputs) { panic("the plan breaks a guarantee") }
+
+  Plan { outputs, bonds: forced.bonds, is_best: choice.is_best }
+}
+
+// Returns the required layers' units, or fails if they can't all stay editable within the limit.
+fn find_required(stack: Stack, forced: Fusion, limit: Int) -> List<Int> {
+  var required = List<Int>(), lost = List<Int>()
+  for index, unit in forced.units {
+    for layer in unit.layers {
+      if not stack.layers[layer].is_required { continue }
+      if is_editable_apart(stack, unit) { required.push(index) } else { lost.push(layer) }
+    }
+  }
+
+  if not lost.is_empty() { fail Refusal.never_editable(lost.sorted(), forced.bonds) }
+  if packing.pack(forced.units, required, limit) is none {
+    fail Refusal.over_limit(packing.fewest_layers(forced.units, required))
+  }
+
+  required
+}
+
+fn find_candidates(stack: Stack, units: [Unit]) -> List<Candidate> {
+  var candidates = List<Candidate>()
+  for index, unit in units {
+    layer = stack.layers[unit.layers[0]]
+    if is_editable_apart(stack, unit) and not layer.is_required {
+      candidates.push(Candidate { unit: index, priority: layer.priority })
+    }
+  }
+
+  candidates
+}
+
+fn is_editable_apart(stack: Stack, unit: Unit) -> Bool {
+  unit.layers is [layer] and stack.layers[layer].can_stay_editable()
+}
+
+// What can't be edited can still be moved or hidden, so it's only fused further if it has to be.
+fn use_spare_layers(units: [Unit], editable: [Int], limit: Int) -> Packing {
+  var apart = copy editable
+  for unit in reverse 0..units.size {
+    if not apart.has(unit) and packing.pack(units, apart + [unit], limit) is not none {
+      apart.push(unit)
+    }
+  }
+
+  packing.pack(units, apart, limit) else panic("only units that fit are kept apart")
+}

@@ -71,7 +71,7 @@ fn is_editable_apart(stack: Stack, unit: Unit) -> Bool {
 fn use_spare_layers(units: [Unit], editable: [Int], limit: Int) -> Packing {
   var apart = copy editable
   for unit in reverse 0..units.size {
-    if not apart.has(unit) and packing.pack(units, apart + [unit], limit) is not none {
+    if not apart.has(unit) and packing.pack(units, (copy apart) + [unit], limit) is not none {
       apart.push(unit)
     }
   }

@@ -57,8 +57,8 @@ fn Search.explore(edit self, selection: Selection, candidates: [Candidate]) {
     }
 
     grown = Selection {
-      apart: selection.apart + [next.unit],
-      priorities: selection.priorities + [next.priority],
+      apart: (copy selection.apart) + [next.unit],
+      priorities: (copy selection.priorities) + [next.priority],
     }
 
     @explore(grown, fitting[at + 1..])
@@ -75,7 +75,7 @@ fn Search.rank_fitting(
   @effort_left -= candidates.size * @units.size
 
   var fitting = candidates.filter_map(candidate => {
-    packed = try packing.pack(@units, selection.apart + [candidate.unit], @limit)
+    packed = try packing.pack(@units, (copy selection.apart) + [candidate.unit], @limit)
     (candidate, packed.layer_count)
   })
 

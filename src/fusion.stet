@@ -6,7 +6,7 @@ import ./stack { Effect, Fade, Stack }
 
 // Why a layer can't stand alone.
 pub type Bond =
-  | effect(Effect, upper: Int, lower: Int)
+  | effect(Effect, lower: Int)
   | blended_together(Effect)
   | faded_together(Fade, upper: Int, lower: Int)
   | caught_between(upper: Int, lower: Int)
@@ -98,9 +98,7 @@ fn Joins.join(edit self, first: Int, second: Int, bond: fn() -> Bond) {
 fn Joins.add_backdrop(edit self, stack: Stack, effect: Effect) {
   for upper in effect.start..effect.end {
     for lower in reverse effect.floor..effect.start {
-      if stack.acts_on(effect, upper, lower) {
-        @join(upper, lower, () => :effect(effect, upper, lower))
-      }
+      if stack.acts_on(effect, upper, lower) { @join(upper, lower, () => :effect(effect, lower)) }
     }
   }
 }

@@ -1,0 +1,88 @@
+// Puts into words why a layer lost its editability, or a design was refused.
+import json
+import ./editor { Editor }
+import ./fusion { Bond }
+import ./plan { Refusal }
+import ./stack { Effect, Layer, Stack }
+
+pub data Reasons { stack: read Stack, editor: read Editor, bonds: [Bond?] }
+
+// Returns the lines of the message.
+pub fn for_refusal(refusal: Refusal, stack: Stack, editor: Editor) -> List<Text> {
+  match refusal {
+    :never_editable(layers, bonds) => {
+      reasons = Reasons { stack, editor, bonds }
+      layers.map(
+        layer => "{reasons.name(layer)} is required to stay editable, but {reasons.for_loss(layer)}"
+      )
+    }
+    :over_limit(needed) => {
+      names = stack.layers.filter(layer => layer.is_required).map(layer => json.quote(layer.id))
+      [
+        "keeping {names.join(", ")} editable takes {needed} layers, and the limit is {editor.max_layers}",
+      ]
+    }
+  }
+}
+
+// The layer has to be one that didn't stay as it was.
+pub fn Reasons.for_loss(self, position: Int) -> Text {
+  if @bonds[position] is some(bond) { return @for_bond(bond) }
+
+  layer = @stack.layers[position]
+  if not layer.can_stay_editable() { return for_rendering(layer) }
+  "there's no room for it in {@editor.max_layers.with_noun("layer", "layers")}"
+}
+
+// Why a layer has to be rendered, even with nothing fused to it.
+pub fn for_rendering(layer: Layer) -> Text {
+  feature = if layer.kind is :adjustment {
+    "adjustments"
+  } else if layer.is_clipped {
+    "clipping"
+  } else {
+    "masks"
+  }
+
+  "the editor has no {feature}"
+}
+
+fn Reasons.name(self, layer: Int) -> Text { json.quote(@stack.layers[layer].id) }
+
+fn Reasons.for_bond(self, bond: Bond) -> Text {
+  match bond {
+    :effect(effect, lower) => @for_effect(effect, lower)
+    :blended_together(effect) => "{json.quote(effect.owner)} is blended as one picture"
+    :faded_together(fade, upper, lower) => {
+      "{@name(upper)} overlaps {@name(lower)} under the opacity or mask of {json.quote(fade.owner)}"
+    }
+    :caught_between(upper, lower) => {
+      "it's caught between {@name(lower)} and {@name(upper)}, which are fused: {@for_bond(@cause(upper))}"
+    }
+  }
+}
+
+// The layer above a caught one may itself be caught. This finds what the artist can change.
+fn Reasons.cause(self, layer: Int) -> Bond {
+  bond = @bonds[layer] else panic("a layer is only caught under one that has a bond")
+  if bond is :caught_between(upper, _) { @cause(upper) } else { bond }
+}
+
+fn Reasons.for_effect(self, effect: Effect, lower: Int) -> Text {
+  owner = json.quote(effect.owner)
+  match effect.action {
+    :clip => "{owner} is clipped onto {@name(lower)}"
+    :adjust => "{owner} adjusts {@name(lower)}"
+    :blend(blend) => {
+      obstacle = if not @editor.blends.has(blend) {
+        "lacks"
+      } else if @editor.can_apply(effect) {
+        "can't apply to part of a fused layer"
+      } else {
+        "can't confine to a group"
+      }
+
+      "{owner} blends into {@name(lower)} by {blend.name}, which the editor {obstacle}"
+    }
+  }
+}

@@ -1,0 +1,57 @@
+import ./design { Blend, Node }
+import ./sketch {
+  adjustment, blended, clipped, design_of, faded, group, image, masked, required, text,
+}
+
+fn refusal_of(layers: [Node], blends: [Blend] = []) -> Text {
+  source = stack.flatten(design_of(layers))
+  target = Editor { max_layers: 2, blends }
+  _ = plan.fit(source, target) catch refusal {
+    return for_refusal(refusal, source, target).join("\n")
+  }
+
+  "it fits"
+}
+
+// Why the title can't stay editable.
+fn obstacle(layers: [Node], blends: [Blend] = []) -> Text? {
+  copy try refusal_of(layers, blends).strip_prefix(`"title" is required to stay editable, but `)
+}
+
+fn title() -> Node { required(text("title", 0, 50)) }
+
+test "a refusal says how many layers it would take" {
+  expect refusal_of([image("sky"), title(), required(image("face"))])
+    == `keeping "title", "face" editable takes 3 layers, and the limit is 2`
+}
+
+test "a refusal names the effect that's in the way" {
+  expect obstacle([title(), adjustment("curves")]) == `"curves" adjusts "title"`
+  expect obstacle([title(), clipped(image("foil"))]) == `"foil" is clipped onto "title"`
+  expect obstacle([masked(title())]) == "the editor has no masks"
+
+  pair = group("g", [image("plate"), title()])
+  expect obstacle([faded(0.5, pair)]) == `"title" overlaps "plate" under the opacity or mask of "g"`
+  expect obstacle([blended(:screen, pair)]) == `"g" is blended as one picture`
+}
+
+test "a refusal says why the editor can't apply a blend" {
+  glow = blended(:screen, image("glow"))
+  start = `"glow" blends into "title" by screen, which the editor`
+  expect obstacle([title(), glow]) == "{start} lacks"
+  expect obstacle([image("sky"), blended(:normal, group("g", [title(), glow]))], [:screen])
+    == "{start} can't confine to a group"
+  expect obstacle([title(), faded(0.5, group("g", [glow, image("star")]))], [:screen])
+    == "{start} can't apply to part of a fused layer"
+}
+
+test "a caught layer is traced to the effect that caught it" {
+  expect obstacle([
+    image("sky"),
+    title(),
+    image("face", 40, 80),
+    blended(:hue, image("tint", 70, 90)),
+  ])
+    == `it's caught between "sky" and "face", which are fused: `
+      + `"tint" blends into "face" by hue, which the editor lacks`
+}

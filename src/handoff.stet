@@ -1,0 +1,142 @@
+// What the artist hands to the creator: the new document, what to render for it, and what was lost.
+import json { Json }
+import ./area
+import ./design { Blend, Bounds, Canvas, Kind }
+import ./editor { Editor }
+import ./plan { Plan }
+import ./reasons { Reasons }
+import ./stack { Layer, Stack }
+
+pub data Handoff {
+  document: Document,
+  renders: List<Render>,
+  editability: List<Outcome>,
+  hidden: List<Text>,
+  is_best: Bool,
+}
+
+pub data Document { canvas: Canvas, layers: List<PlainLayer> }
+
+pub data PlainLayer {
+  id: Text,
+  kind: Kind,
+  bounds: Bounds,
+  opacity: F64,
+  blend: Blend,
+  content: json.RawJson?,
+}
+
+// The picture for the output layer with this id: the design with only these layers showing.
+pub data Render { id: Text, bounds: Bounds, layers: List<Text> }
+
+// What became of a visible source layer, which is now in the layer whose id is `output`.
+pub data Outcome { id: Text, priority: Int, output: Text, state: State, reason: Text? }
+
+pub table State | is_editable: Bool {
+  editable      | true
+  mask_applied  | true
+  rasterized    | false
+  fused         | false
+}
+
+pub Handoff is Json
+
+pub fn prepare(canvas: Canvas, stack: Stack, editor: Editor, plan: Plan) -> Handoff {
+  why = Reasons { stack, editor, bonds: plan.bonds }
+  var layers = List<PlainLayer>(), renders = List<Render>(), editability = List<Outcome>()
+  for output in plan.outputs {
+    blend = blend_of(output, stack, editor)
+    state = state_of(output, stack)
+    if state is :editable {
+      layers.push(kept_layer(stack.layers[output[0]], blend))
+    } else {
+      render = render_of(output, stack, number: renders.size + 1)
+      layers.push(PlainLayer {
+        id: render.id,
+        kind: :image,
+        bounds: render.bounds,
+        opacity: 1.0,
+        blend,
+        content: none,
+      })
+
+      renders.push(render)
+    }
+
+    for position in output {
+      layer = stack.layers[position]
+      reason: Text? = match state {
+        :editable => none
+        :mask_applied | :rasterized => reasons.for_rendering(layer)
+        :fused => why.for_loss(position)
+      }
+
+      editability.push(Outcome {
+        id: layer.id,
+        priority: layer.priority,
+        output: layers[layers.size - 1].id,
+        state,
+        reason,
+      })
+    }
+  }
+
+  Handoff {
+    document: Document { canvas, layers },
+    renders,
+    editability,
+    hidden: stack.hidden,
+    is_best: plan.is_best,
+  }
+}
+
+pub fn Handoff.to_json(self) -> Text { json.pretty(json.encode(self)) + "\n" }
+
+fn state_of(output: [Int], stack: Stack) -> State {
+  [position] = output else return :fused
+  layer = stack.layers[position]
+  if not layer.can_stay_editable() {
+    :rasterized
+  } else if layer.is_masked {
+    :mask_applied
+  } else {
+    :editable
+  }
+}
+
+fn blend_of(output: [Int], stack: Stack, editor: Editor) -> Blend {
+  for effect in stack.effects {
+    if effect.action is :blend(blend) and editor.applies(effect, output) { return blend }
+  }
+
+  :normal
+}
+
+fn kept_layer(layer: Layer, blend: Blend) -> PlainLayer {
+  bounds = layer.bounds else panic("only an adjustment has no bounds")
+  PlainLayer {
+    id: layer.id,
+    kind: layer.kind,
+    bounds,
+    opacity: layer.opacity,
+    blend,
+    content: layer.content,
+  }
+}
+
+fn render_of(output: [Int], stack: Stack, number: Int) -> Render {
+  var id = "render-{number}"
+  while stack.layers.any(layer => layer.id == id) { id.add("_") }
+
+  var hull = area.nowhere
+  for position in output { hull = hull.hull(stack.layers[position].area) }
+
+  bounds = Bounds {
+    x: i32(hull.left),
+    y: i32(hull.top),
+    width: u32(hull.right - hull.left),
+    height: u32(hull.bottom - hull.top),
+  }
+
+  Render { id, bounds, layers: output.map(position => stack.layers[position].id) }
+}

@@ -1,0 +1,73 @@
+import ./design { Design, Node }
+import ./editor { LayerLimit }
+import ./sketch {
+  adjustment, blended, design_of, faded, group, hidden, image, masked, ranked, strip, text,
+}
+
+fn prepare_design(source: Design, target: Editor) -> Handoff {
+  flat = stack.flatten(source)
+  prepare(source.canvas, flat, target, plan.fit(flat, target))
+}
+
+fn handoff_of(layers: [Node], max_layers: LayerLimit = 12, blends: [Blend] = []) -> Handoff {
+  prepare_design(design_of(layers), Editor { max_layers, blends })
+}
+
+test "a kept layer has its own bounds and content, and its group's opacity" {
+  content = json.RawJson.read_json(`{"text":"Hi"}`)
+  made = handoff_of([faded(0.5, group("g", [Node { ..text("title", -10, 50), content }]))])
+  expect made.renders.is_empty()
+  expect made.document.layers == [
+    PlainLayer {
+      id: "title",
+      kind: :text,
+      bounds: strip(-10, 50),
+      opacity: 0.5,
+      blend: :normal,
+      content,
+    },
+  ]
+}
+
+test "a render is cropped to what shows, and its layers are reported as lost" {
+  made = handoff_of([image("a", -20, 10), hidden(image("b")), ranked(3, text("c", 30, 40))], 1)
+  expect made.renders == [Render { id: "render-1", bounds: strip(0, 40), layers: ["a", "c"] }]
+  expect made.hidden == ["b"]
+  expect made.editability[1] == Outcome {
+    id: "c",
+    priority: 3,
+    output: "render-1",
+    state: :fused,
+    reason: "there's no room for it in 1 layer",
+  }
+}
+
+test "a masked layer is rendered even when it's alone" {
+  made = handoff_of([masked(image("face")), masked(text("title"))])
+  expect made.renders.size == 2
+  expect made.editability.map(outcome => outcome.state) == [:mask_applied, :rasterized]
+}
+
+test "a blend is only passed on if the editor has it" {
+  layers = [blended(:hue, image("sky")), blended(:screen, group("g", [image("a"), image("b")]))]
+  expect handoff_of(layers, blends: [:screen]).document.layers.map(layer => layer.blend)
+    == [:normal, :screen]
+}
+
+test "a render never takes a source layer's id" {
+  made = handoff_of([masked(image("face")), text("render-1")])
+  expect made.document.layers.map(layer => layer.id) == ["render-1_", "render-1"]
+}
+
+test "the largest canvas and bounds don't overflow" {
+  most = u32.max_value()
+  corner = each(i32.min_value(), i32.max_value())
+  huge = Node { ..image("a"), bounds: Bounds { x: corner, y: corner, width: most, height: most } }
+  source = Design {
+    canvas: Canvas { width: most, height: most },
+    layers: [huge, adjustment("curves")],
+  }
+
+  expect prepare_design(source, Editor { max_layers: Int.max_value() }).renders[0].bounds
+    == Bounds { x: 0, y: 0, width: most, height: most }
+}

@@ -7,7 +7,6 @@ pub type Kind = text | shape | image | adjustment | group
 pub type Blend =
   | normal
   | pass_through
-  | dissolve
   | darken
   | multiply
   | color_burn

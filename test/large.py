@@ -1,0 +1,57 @@
+#!/usr/bin/env python3
+"""Runs the built program on large random designs, and checks the spec's rules on what it saves."""
+import json
+import os
+import random
+import subprocess
+
+
+def make_design(count, seed, blend_share):
+    rng = random.Random(seed)
+    layers = [{"id": "0", "kind": "image", "bounds": {"x": 0, "y": 0, "width": 1280, "height": 720}}]
+    for index in range(1, count):
+        layers.append({
+            "id": str(index),
+            "kind": rng.choice(["text", "image", "shape"]),
+            "bounds": {"x": rng.randrange(1200), "y": rng.randrange(700),
+                       "width": rng.randrange(10, 400), "height": rng.randrange(10, 200)},
+            "priority": rng.randrange(10),
+            "visible": rng.random() < 0.95,
+            "blend": rng.choice(["multiply", "screen"]) if rng.random() < blend_share else "normal",
+        })
+    return {"canvas": {"width": 1280, "height": 720}, "layers": layers}
+
+
+def overlap(first, second):
+    a, b = first["bounds"], second["bounds"]
+    return (a["x"] < b["x"] + b["width"] and b["x"] < a["x"] + a["width"]
+            and a["y"] < b["y"] + b["height"] and b["y"] < a["y"] + a["height"])
+
+
+def check(count, limit, blend_share):
+    design = make_design(count, count, blend_share)
+    with open("design.json", "w") as file:
+        json.dump(design, file)
+    options = ["--max-layers", str(limit), "--blend", "multiply", "--out", "handoff.json"]
+    subprocess.run([os.environ["PROGRAM"], "design.json", *options], check=True, stdout=subprocess.DEVNULL)
+    with open("handoff.json") as file:
+        handoff = json.load(file)
+
+    renders = {render["id"]: render["layers"] for render in handoff["renders"]}
+    outputs = [renders.get(layer["id"], [layer["id"]]) for layer in handoff["document"]["layers"]]
+    visible = [layer for layer in design["layers"] if layer.get("visible", True)]
+    assert 1 < len(outputs) <= limit
+    assert sorted(sum(outputs, [])) == sorted(layer["id"] for layer in visible)
+
+    places = {name: (place, at) for place, output in enumerate(outputs) for at, name in enumerate(output)}
+    for index, upper in enumerate(visible):
+        for lower in visible[:index]:
+            if overlap(upper, lower):
+                assert places[lower["id"]] < places[upper["id"]]
+                assert upper.get("blend") != "screen" or places[lower["id"]][0] == places[upper["id"]][0]
+
+
+if __name__ == "__main__":
+    check(count=80, limit=12, blend_share=0.1)
+    check(count=500, limit=50, blend_share=0.01)
+    check(count=3000, limit=12, blend_share=0.002)

@@ -1,4 +1,5 @@
 // Short ways to write designs in tests. Each layer is a strip across a canvas that's 100 wide.
+import random { Rng }
 import ./design { Blend, Bounds, Canvas, Design, Mask, Node, Opacity, Priority }
 
 pub fn design_of(layers: [Node]) -> Design {
@@ -31,3 +32,68 @@ pub fn clipped(node: Node) -> Node { Node { ..node, clipped: true } }
 pub fn hidden(node: Node) -> Node { Node { ..node, visible: false } }
 pub fn opaque(node: Node) -> Node { Node { ..node, opaque: true } }
 pub fn required(node: Node) -> Node { Node { ..node, required: true } }
+
+// A design with this many layers, which uses every feature. Few pixels and few priorities make for
+// many overlaps and ties. `busyness` is the chance that a node has each feature.
+pub fn random_design(seed: u64, layer_count: Int) -> Design {
+  var rng = random.new(seed)
+  var sketcher = Sketcher { busyness: 0.3 * rng.float(), rng }
+  Design { canvas: Canvas { width: 6, height: 2 }, layers: sketcher.siblings(layer_count) }
+}
+
+data Sketcher { rng: Rng, busyness: F64, nodes_made: Int = 0 }
+
+fn Sketcher.siblings(edit self, layer_count: Int) -> List<Node> {
+  var nodes = List<Node>(), left = layer_count, has_base = false
+  while left > 0 {
+    @nodes_made += 1
+    id = "n{@nodes_made}"
+    is_group = @rng.chance(0.25)
+    used = if is_group { @rng.below(left + 1) } else { 1 }
+    left -= used
+
+    var node = if is_group { group(id, @siblings(used)) } else { @layer(id) }
+    @decorate(edit node)
+    node.clipped = has_base and @rng.chance(@busyness)
+    if not node.clipped { has_base = node.kind is not :adjustment }
+    nodes.push(node)
+  }
+
+  nodes
+}
+
+fn Sketcher.layer(edit self, id: Str) -> Node {
+  if @rng.chance(@busyness / 2.0) {
+    return Node { ..adjustment(id), bounds: if @rng.chance(0.7) { @bounds() } else { none } }
+  }
+
+  Node {
+    ..if @rng.chance(0.5) { text(id) } else { image(id) },
+    bounds: @bounds(),
+    priority: @rng.below(3),
+    opaque: @rng.chance(0.4),
+    required: @rng.chance(0.08),
+  }
+}
+
+fn Sketcher.decorate(edit self, edit node: Node) {
+  if @rng.chance(0.3) {
+    node.blend = @rng.choice([Blend.normal, :multiply, :multiply, :screen])
+  }
+
+  if @rng.chance(@busyness) { node.opacity = 0.5 }
+  if @rng.chance(@busyness) {
+    node.mask = Mask { bounds: if @rng.chance(0.5) { @bounds() } else { none } }
+  }
+
+  node.visible = not @rng.chance(@busyness / 3.0)
+}
+
+fn Sketcher.bounds(edit self) -> Bounds {
+  Bounds {
+    x: i32(@rng.below(7) - 1),
+    y: i32(@rng.below(3) - 1),
+    width: u32(1 + @rng.below(5)),
+    height: 2,
+  }
+}

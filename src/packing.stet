@@ -8,13 +8,18 @@ import ./fusion { Unit }
 
 pub type Packing { slots: List<Int>, pub readonly layer_count: Int }
 
+// `visits` measures the work that it has done so far.
+pub data Packer { units: [Unit], limit: Int, visits: Int = 0 }
+
 type Role = apart | fused | fused_with_backdrop | undecided
 
 // Returns none only if there's no way to keep these units apart within the limit.
 pub fn pack(units: [Unit], apart: [Int], limit: Int) -> Packing? {
-  var roles = roles_of(units, apart)
-  settle_blends(units, edit roles, limit)
+  var packer = Packer { units, limit }
+  packer.pack(apart)
 }
+
+pub fn Packer.pack(edit self, apart: [Int]) -> Packing? { @settle_blends(roles_of(@units, apart)) }
 
 pub fn fewest_layers(units: [Unit], apart: [Int]) -> Int {
   for limit in apart.size..units.size {
@@ -28,7 +33,7 @@ pub fn fewest_layers(units: [Unit], apart: [Int]) -> Int {
 pub fn fewest_fused_layers(units: [Unit], apart: [Int], undecided: [Int]) -> Int {
   var roles = roles_of(units, apart)
   for unit in undecided { roles[unit] = :undecided }
-  fused_layer_count(lowest_slots(units, roles) else panic("only a backdrop can make a cycle"))
+  fused_layer_count(lowest_slots(units, roles) else panic("no slot is too high"))
 }
 
 // Returns the output layers from the bottom, each as the source layers that it's made of.
@@ -65,35 +70,63 @@ fn Role.can_take(self, slot: Int) -> Bool {
 }
 
 // A unit whose blend the editor applies has to stand apart, or else be fused with all its backdrop.
-// That usually holds by itself, so the two ways are only tried for a unit where it doesn't.
-fn settle_blends(units: [Unit], edit roles: List<Role>, limit: Int) -> Packing? {
-  slots = try lowest_slots(units, roles)
-  layer_count = roles.count(role => role is :apart) + fused_layer_count(slots)
-  if layer_count > limit { return none }
-
-  stranded = find_stranded(units, slots) else return Packing { slots, layer_count }
-  for role in [Role.fused_with_backdrop, Role.apart] {
-    roles[stranded] = role
-    if settle_blends(units, edit roles, limit) is some(packing) { return packing }
+// Trying both ways for each would take exponential time, so that's the last resort.
+fn Packer.settle_blends(edit self, take roles: List<Role>) -> Packing? {
+  for at, unit in @units {
+    if unit.backdrop.any(lower => roles[lower] is :apart) {
+      if roles[at] is :fused_with_backdrop { return none }
+      roles[at] = :apart
+    }
   }
 
-  roles[stranded] = :fused
-  none
+  loose = try @arrange(roles)
+  stranded = find_stranded(@units, loose.slots)
+  if stranded.is_empty() { return loose }
+
+  all_tied = roles.map(role => if role is :fused { Role.fused_with_backdrop } else { role })
+  if @arrange(all_tied) is some(packing) { return packing }
+
+  forced =
+    stranded.filter(unit => @arrange(with_role(copy roles, unit, :fused_with_backdrop)) is none)
+  if not forced.is_empty() {
+    for unit in forced { roles[unit] = :apart }
+    return @settle_blends(roles)
+  }
+
+  @settle_blends(with_role(copy roles, stranded[0], :fused_with_backdrop))
+    else @settle_blends(with_role(copy roles, stranded[0], :apart))
 }
 
-fn find_stranded(units: [Unit], slots: [Int]) -> Int? {
+fn with_role(take roles: List<Role>, unit: Int, role: Role) -> List<Role> {
+  roles[unit] = role
+  roles
+}
+
+// This only follows the roles, so it may leave a blend stranded.
+fn Packer.arrange(edit self, roles: [Role]) -> Packing? {
+  @visits += @units.size
+  apart = roles.count(role => role is :apart)
+
+  // There's a unit apart between any two fused layers, so only a cycle could ask for more than
+  // this.
+  most_fused = min(apart + 1, @limit - apart)
+  slots = try lowest_slots(@units, roles, highest: 2 * most_fused)
+  Packing { slots, layer_count: apart + fused_layer_count(slots) }
+}
+
+// Returns the units that are fused without all of their backdrops.
+fn find_stranded(units: [Unit], slots: [Int]) -> List<Int> {
+  var stranded = List<Int>()
   for at, unit in units {
-    if is_shared(slots[at]) and unit.backdrop.any(lower => slots[lower] != slots[at]) { return at }
+    if is_shared(slots[at]) and unit.backdrop.any(lower => slots[lower] != slots[at]) {
+      stranded.push(at)
+    }
   }
 
-  none
+  stranded
 }
 
-// Returns none if a unit that's apart is caught between a blend and its backdrop.
-fn lowest_slots(units: [Unit], roles: [Role]) -> List<Int>? {
-  // Only a cycle can push a unit past this, since each even slot beneath it has a unit that's
-  // apart.
-  highest = 2 * roles.count(role => role is :apart) + 1
+fn lowest_slots(units: [Unit], roles: [Role], highest: Int = Int.max_value()) -> List<Int>? {
   var slots = List.filled(units.size, 0), is_settled = false
   while not is_settled {
     is_settled = true
@@ -107,7 +140,6 @@ fn lowest_slots(units: [Unit], roles: [Role]) -> List<Int>? {
       if roles[at] is not :fused_with_backdrop { continue }
 
       for lower in unit.backdrop {
-        if roles[lower] is :apart { return none }
         if slots[lower] < slot {
           slots[lower] = slot
           is_settled = false

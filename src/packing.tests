@@ -1,3 +1,5 @@
+import random
+
 // Each unit has one layer, and lies on the units in its list.
 fn units_of(beneath: [List<Int>]) -> List<Unit> {
   List.filled_by(beneath.size, at => Unit { layers: [at], beneath: beneath[at] })
@@ -41,4 +43,58 @@ test "a backdrop moves up to be fused with its blend" {
   var units = units_of([[], [0], [1], [], [2, 3]])
   units[4].backdrop = [2, 3]
   expect outputs_of(units, [1], 3) == [[0], [1], [2, 3, 4]]
+}
+
+fn random_units(edit rng: random.Rng, count: Int) -> List<Unit> {
+  var units = List<Unit>()
+  for at in 0..count {
+    beneath = List.filled_by(at, lower => lower).filter(_ => rng.chance(0.15))
+    units.push(Unit { layers: [at], beneath, backdrop: if rng.chance(0.4) { beneath } else { [] } })
+  }
+
+  units
+}
+
+// Tries both ways for every blend from this unit up.
+fn fewest_by_trying_all(edit packer: Packer, roles: List<Role>, unit: Int) -> Int? {
+  if unit == roles.size { return packer.arrange(roles)?.layer_count }
+
+  is_open = roles[unit] is :fused and not packer.units[unit].backdrop.is_empty()
+  ways: List<Role> = if is_open { [:apart, :fused_with_backdrop] } else { [roles[unit]] }
+  ways
+    .filter_map(
+      role => fewest_by_trying_all(edit packer, with_role(copy roles, unit, role), unit + 1)
+    )
+    .min()
+}
+
+test "the shortcuts for blends never miss a packing" {
+  for seed in 0..5_000 {
+    var rng = random.new(seed)
+    units = random_units(edit rng, 18)
+    apart = List.filled_by(units.size, unit => unit).filter(_ => rng.chance(0.15))
+    var packer = Packer { units, limit: units.size }
+    expect fewest_by_trying_all(edit packer, roles_of(units, apart), 0)
+      == fewest_layers(units, apart)
+  }
+}
+
+test "many blends don't take exponential work" {
+  // Each of 30 blends lies on two cards, and one of those lies on unit 1, which is apart.
+  var units = units_of([[], [0]])
+  for _ in 0..30 {
+    at = units.size
+    units.push(Unit { layers: [at], beneath: [1] })
+    units.push(Unit { layers: [at + 1], beneath: [] })
+    units.push(Unit { layers: [at + 2], beneath: [at, at + 1], backdrop: [at, at + 1] })
+  }
+
+  // These can't be fused with their backdrop, and there are too many to stand apart.
+  for _ in 0..30 {
+    units.push(Unit { layers: [units.size], beneath: [2], backdrop: [0, 2] })
+  }
+
+  var packer = Packer { units, limit: 30 }
+  expect packer.pack([1]) is none
+  expect packer.visits < 100 * units.size
 }

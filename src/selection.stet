@@ -3,7 +3,7 @@
 // Priorities are ranks, so the most important layer that still fits is always kept. The only real
 // choice is among layers of equal priority, and a branch-and-bound search makes it.
 import ./fusion { Unit }
-import ./packing
+import ./packing { Packer }
 
 // A unit of one layer, which is editable if it stands apart.
 pub data Candidate { unit: Int, priority: Int }
@@ -18,13 +18,7 @@ pub data Choice {
   is_best: Bool,  // This is false if the effort ran out before every tie had been tried.
 }
 
-data Search {
-  units: [Unit],
-  limit: Int,
-  effort_left: Int,
-  best: Selection,
-  is_cut_short: Bool = false,
-}
+data Search { packer: Packer, effort: Int, best: Selection, is_cut_short: Bool = false }
 
 // The required units have to fit. `effort` counts visits to a unit, and not time, so that a design
 // always gets the same plan. It only limits second tries: the first choice is always completed.
@@ -40,7 +34,7 @@ pub fn choose(
   }
 
   start = Selection { apart: required }
-  var search = Search { units, limit, effort_left: effort, best: start }
+  var search = Search { packer: Packer { units, limit }, effort, best: start }
   search.explore(start, candidates)
   Choice { apart: search.best.apart, is_best: not search.is_cut_short }
 }
@@ -51,7 +45,7 @@ fn Search.explore(edit self, selection: Selection, candidates: [Candidate]) {
   fitting = @rank_fitting(selection, candidates)
   for at, next in fitting {
     if @upper_bound(selection, fitting[at..]) <= @best.priorities { return }
-    if at > 0 and @effort_left <= 0 {
+    if at > 0 and @packer.visits >= @effort {
       @is_cut_short = true
       return
     }
@@ -72,10 +66,8 @@ fn Search.rank_fitting(
   selection: Selection,
   candidates: [Candidate],
 ) -> List<Candidate> {
-  @effort_left -= candidates.size * @units.size
-
   var fitting = candidates.filter_map(candidate => {
-    packed = try packing.pack(@units, (copy selection.apart) + [candidate.unit], @limit)
+    packed = try @packer.pack((copy selection.apart) + [candidate.unit])
     (candidate, packed.layer_count)
   })
 
@@ -85,8 +77,11 @@ fn Search.rank_fitting(
 
 // No way of adding these candidates keeps better priorities than the ones that this returns.
 fn Search.upper_bound(self, selection: Selection, ranked: [Candidate]) -> List<Int> {
-  fused =
-    packing.fewest_fused_layers(@units, selection.apart, ranked.map(candidate => candidate.unit))
-  room = @limit - selection.apart.size - fused
+  fused = packing.fewest_fused_layers(
+    @packer.units,
+    selection.apart,
+    ranked.map(candidate => candidate.unit),
+  )
+  room = @packer.limit - selection.apart.size - fused
   selection.priorities + ranked[..min(room, ranked.size)].map(candidate => candidate.priority)
 }

@@ -20,3 +20,22 @@
 5. The new layers, stacked up, look the same as my design.
 6. A layer never loses its editability for the sake of less important ones, and I'm told of every
    layer that loses it.
+
+## Other rules that a user would notice
+- Layers overlap if their bounds share a pixel on the canvas, within their masks and clipping bases.
+  Bounds that only touch don't overlap.
+- Layers that overlap inside a group with an opacity or a mask are fused. The group's other layers
+  stay apart, and each takes on its opacity or mask.
+- A group with a blend other than `normal` or `pass_through` is fused whole. So is a layer with such
+  a blend, together with all that's clipped to it.
+- A blend that the editor has is left to it only if its layer or group is fused with nothing else,
+  and isn't in an isolated group that has layers below it. Otherwise it counts as unsupported.
+- A layer whose unsupported blend has nothing to blend into can stay editable, as a normal layer.
+- A masked image that stands alone counts as editable, even if it's required. Masked text or a
+  masked shape doesn't.
+- Among equal priorities, the plan keeps as many as it can, and then looks to the lower priorities.
+  That search stops after a fixed amount of work, so a design always gets the same plan.
+- Spare layers keep renders apart from each other, starting from the top.
+- A render is named `render-N`, with `_` added while a visible layer has that id. If none of it
+  shows on the canvas, its bounds are empty.
+- `--out` replaces its file, unless that's the design which the command line names.

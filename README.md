@@ -73,4 +73,4 @@ It's also proved that the command saves nothing unless the planner returned a pl
 - Reading the JSON, the wording of reasons, and that a crash never leaves half a handoff.
 
 A design of up to 200 layers fits into a dozen in under a second, and one of 10,000 in about ten.
-Hundreds of layers with `--blend` modes, under a limit near 100, can take much longer.
+Hundreds of layers with `--blend` modes, under a limit near 100, can take minutes.

@@ -56,10 +56,6 @@ fn deliver(made: Handoff, out: cli.FileOrDash?) {
 }
 
 fn run(options: Options) {
-  // Nothing is saved for a design that's refused.
-  claim before deliver(_, _) { plan.fit returned _ }
-  claim never uses files except [files.read, deliver]
-
   source = read_design(options) catch e {
     fail match e {
       Failure(failure) => failure
@@ -83,6 +79,10 @@ fn run(options: Options) {
 }
 
 fn main() -> u8 {
+  // Nothing is saved for a design that's refused.
+  claim before deliver(_, _) { plan.fit returned _ }
+  claim never uses files except [files.read, deliver]
+
   options = cli.read<Options>("layerfit") catch e { return cli.report(e) }
   run(options) catch failure {
     for line in failure.lines { Log.line("layerfit: {system.unquoted_line(line)}") }

@@ -73,7 +73,8 @@ fn Painter.paint(self, siblings: [Node], backdrop: Pixel) -> Pixel {
 
     var end = at + 1
     while end < siblings.size and siblings[end].clipped { end += 1 }
-    if node.kind is :group and node.blend is none and end == at + 1 {
+    passes_through = node.kind is :group and (node.blend else :pass_through) is :pass_through
+    if passes_through and end == at + 1 {
       result = result.toward(@paint(node.layers, result), @strength(node))
     } else {
       result = @paint_isolated(node, siblings[at + 1..end], result)

@@ -1,6 +1,7 @@
 // Short ways to write designs in tests. Each layer is a strip across a canvas that's 100 wide.
+import json
 import random { Rng }
-import ./design { Blend, Bounds, Canvas, Design, Mask, Node, Opacity, Priority }
+import ./design { Blend, Bounds, Canvas, Design, Kind, Mask, Node, Opacity, Priority }
 
 pub fn design_of(layers: [Node]) -> Design {
   Design { canvas: Canvas { width: 100, height: 10 }, layers }
@@ -68,7 +69,9 @@ fn Sketcher.layer(edit self, id: Str) -> Node {
   }
 
   Node {
-    ..if @rng.chance(0.5) { text(id) } else { image(id) },
+    ..image(id),
+    kind: @rng.choice([Kind.text, :shape, :image, :image]) else panic("there are kinds"),
+    content: json.RawJson.read_json(json.quote("what's in {id}")),
     bounds: @bounds(),
     priority: @rng.below(3),
     opaque: @rng.chance(0.4),
@@ -79,9 +82,14 @@ fn Sketcher.layer(edit self, id: Str) -> Node {
 fn Sketcher.decorate(edit self, edit node: Node) {
   if @rng.chance(0.3) {
     node.blend = @rng.choice([Blend.normal, :multiply, :multiply, :screen])
+  } else if node.kind is :group and @rng.chance(0.4) {
+    node.blend = :pass_through
   }
 
-  if @rng.chance(@busyness) { node.opacity = 0.5 }
+  if @rng.chance(@busyness) {
+    node.opacity = if @rng.chance(0.25) { 0.0 } else { 0.5 }
+  }
+
   if @rng.chance(@busyness) {
     node.mask = Mask { bounds: if @rng.chance(0.5) { @bounds() } else { none } }
   }
@@ -93,7 +101,26 @@ fn Sketcher.bounds(edit self) -> Bounds {
   Bounds {
     x: i32(@rng.below(7) - 1),
     y: i32(@rng.below(3) - 1),
-    width: u32(1 + @rng.below(5)),
-    height: 2,
+    width: if @rng.chance(0.03) { 0 } else { u32(1 + @rng.below(5)) },
+    height: if @rng.chance(0.03) { 0 } else { 2 },
   }
+}
+
+fn all_nodes(siblings: [Node]) -> List<Node> {
+  siblings.flat_map(node => [node] + all_nodes(node.layers))
+}
+
+test "random designs can be read, and have the odd cases too" {
+  var nodes = List<Node>()
+  for seed in 0..300 {
+    source = random_design(u64(seed), 6)
+    expect design.parse(json.encode_deep(source)) == source
+    nodes.append(all_nodes(source.layers))
+  }
+
+  expect Kind.all.all(kind => nodes.any(node => node.kind == kind and node.opacity == 0.0))
+  expect nodes.any(node => node.bounds?.width == 0) and nodes.any(node => node.bounds?.height == 0)
+  expect nodes.any(node => node.mask?.bounds?.width == 0)
+  expect nodes.any(node => node.blend == :pass_through and node.clipped)
+  expect nodes.any(node => node.blend == :pass_through and node.opacity < 1.0)
 }

@@ -59,3 +59,38 @@ pub fn Area.covers(self, other: Area) -> Bool {
 
   @intersection(other) == other
 }
+
+pub spec fn Area.shows_through(self, covers: [Area], x: Int, y: Int) -> Bool {
+  @has_pixel(x, y) and every cover in covers { not cover.has_pixel(x, y) }
+}
+
+// Whether the covers hide every pixel of this area between them.
+pub fn Area.is_hidden_by(self, covers: [Area]) -> Bool {
+  claim result == not any x: Int, y: Int { @shows_through(covers, x, y) }
+
+  if @is_empty() or covers.any(cover => cover.covers(self)) { return true }
+
+  touching = covers.filter(cover => cover.overlaps(self))
+  if touching.is_empty() {
+    prove @shows_through(covers, @left, @top)
+    return false
+  }
+
+  // Cutting out the middle one halves a row of tiles, which keeps the recursion shallow.
+  for part in @parts_outside(touching[touching.size / 2]) {
+    if not part.is_hidden_by(touching) { return false }
+  }
+
+  true
+}
+
+// Returns what's above, below, left of and right of the hole. Any of them may be empty.
+fn Area.parts_outside(self, hole: Area) -> [Area; 4] {
+  beside = Area { ..self, top: max(@top, hole.top), bottom: min(@bottom, hole.bottom) }
+  [
+    Area { ..self, bottom: min(@bottom, hole.top) },
+    Area { ..self, top: max(@top, hole.bottom) },
+    Area { ..beside, right: min(@right, hole.left) },
+    Area { ..beside, left: max(@left, hole.right) },
+  ]
+}

@@ -1,6 +1,6 @@
 import ./design { Node }
 import ./editor { LayerLimit }
-import ./sketch { blended, clipped, design_of, image, masked, ranked, required, text }
+import ./sketch { blended, clipped, design_of, image, masked, opaque, ranked, required, text }
 
 fn outputs_of(layers: [Node], max_layers: LayerLimit) -> List<List<Int>> {
   fit(stack.flatten(design_of(layers)), Editor { max_layers }).outputs
@@ -44,4 +44,15 @@ test "a design is refused if no limit would keep a required layer editable" {
     masked(required(text("date"))),
   ]
   expect outputs_of(layers, 12) fails Refusal.never_editable([0, 2], _)
+}
+
+test "a layer is kept from a blend by opaque layers that only hide it together" {
+  sky = required(image("sky"))
+  left = opaque(image("left", 0, 50))
+  glow = blended(:screen, image("glow", 40, 60))
+  expect outputs_of([sky, left, opaque(image("right", 50, 100)), glow], 2) == [[0], [1, 2, 3]]
+  expect outputs_of(
+    [sky, left, opaque(image("right", 51, 100)), glow],
+    2,
+  ) fails Refusal.never_editable([0], _)
 }

@@ -78,15 +78,38 @@ pub fn Stack.overlap(self, first: Int, second: Int) -> Bool {
 
 // Whether this effect makes the upper layer's result depend on the lower layer.
 pub fn Stack.acts_on(self, effect: Effect, upper: Int, lower: Int) -> Bool {
-  claim if @blends_into(effect, upper, lower) { result }
+  claim result == @blends_into(effect, upper, lower)
 
   if not (effect.floor <= lower < effect.start <= upper < effect.end) { return false }
 
   common = @layers[upper].area.intersection(@layers[lower].area)
-  not common.is_empty()
-    and not @solids.any(
-      solid => lower < solid < effect.start and @layers[solid].area.covers(common)
-    )
+  not common.is_empty() and not @hides(common, lower, effect.start)
+}
+
+// Whether the solid layers between these two hide the whole of an area.
+fn Stack.hides(self, part: Area, lower: Int, upper: Int) -> Bool {
+  claim result == every x: Int, y: Int {
+    not part.has_pixel(x, y)
+      or any solid in @solids { lower < solid < upper and @shows(solid, x, y) }
+  }
+
+  var covers = List<Area>()
+  for at, solid in @solids {
+    invariant every x: Int, y: Int {
+      part.shows_through(covers, x, y)
+        == (part.has_pixel(x, y)
+          and every done in @solids[..at] { not (lower < done < upper and @shows(done, x, y)) })
+    }
+
+    if not (lower < solid < upper) { continue }
+
+    cover = @layers[solid].area
+    if not cover.overlaps(part) { continue }
+    if cover.covers(part) { return true }
+    covers.push(cover)
+  }
+
+  part.is_hidden_by(covers)
 }
 
 pub fn flatten(design: Design) -> Stack {

@@ -2,31 +2,44 @@
 //
 // `outputs` lists the output layers from the bottom, each as the source layers that it's made of.
 import ./editor { Editor }
-import ./stack { Effect, Stack }
+import ./stack { Effect, Layer, Stack }
 
 pub fn are_kept(stack: Stack, editor: Editor, outputs: [List<Int>]) -> Bool {
-  claim if result { all_hold(stack, editor, outputs) }
+  claim result == all_hold(stack, editor, outputs)
 
   places = find_places(stack.layers.size, outputs) else return false
   outputs.size <= editor.max_layers
     and keeps_order(stack, outputs)
     and keeps_effects(stack, editor, outputs)
-    and keeps_blended_groups(stack, places)
-    and keeps_fades(stack, places)
+    and keeps_blended_groups(stack, outputs, places)
+    and keeps_fades(stack, outputs, places)
     and keeps_required(stack, outputs)
 }
 
 pub spec fn all_hold(stack: Stack, editor: Editor, outputs: [List<Int>]) -> Bool {
   outputs.size <= editor.max_layers
-    and each_layer_is_in_one_output(stack, outputs)
-    and each_output_is_in_order(outputs)
+    and each_layer_is_placed_once(stack.layers.size, outputs)
     and overlapping_layers_stay_in_order(stack, outputs)
     and unsupported_effects_are_fused(stack, editor, outputs)
-    and required_layers_stand_alone(stack, outputs)
+    and blended_groups_stay_whole(stack, outputs)
+    and faded_overlaps_are_fused(stack, outputs)
+    and required_layers_stay_editable(stack, outputs)
 }
 
-spec fn each_layer_is_in_one_output(stack: Stack, outputs: [List<Int>]) -> Bool {
-  every layer in 0..stack.layers.size {
+spec fn each_layer_is_placed_once(layer_count: Int, outputs: [List<Int>]) -> Bool {
+  outputs_hold_only_layers(layer_count, outputs)
+    and each_layer_is_in_one_output(layer_count, outputs)
+    and each_output_is_in_order(outputs)
+}
+
+spec fn outputs_hold_only_layers(layer_count: Int, outputs: [List<Int>]) -> Bool {
+  every output in outputs {
+    output.size > 0 and every layer in output { 0 <= layer < layer_count }
+  }
+}
+
+spec fn each_layer_is_in_one_output(layer_count: Int, outputs: [List<Int>]) -> Bool {
+  every layer in 0..layer_count {
     (any output in outputs { output.has(layer) }) and every first in 0..outputs.size {
       every second in 0..first {
         not (outputs[first].has(layer) and outputs[second].has(layer))
@@ -56,10 +69,17 @@ spec fn none_has_passed(stack: Stack, uppers: [Int], lowers: [Int]) -> Bool {
 spec fn unsupported_effects_are_fused(stack: Stack, editor: Editor, outputs: [List<Int>]) -> Bool {
   every effect in stack.effects {
     every output in outputs {
-      (effect.action is :blend(blend) and editor.blends.has(blend))
-        or holds_all_that_it_acts_on(stack, effect, output)
+      is_left_to_editor(editor, effect, output) or holds_all_that_it_acts_on(stack, effect, output)
     }
   }
+}
+
+// The editor has the blend, no group confines it, and the output has no layer that doesn't share
+// it.
+pub spec fn is_left_to_editor(editor: Editor, effect: Effect, output: [Int]) -> Bool {
+  (effect.action is :blend(blend) and editor.blends.has(blend))
+    and effect.floor == 0
+    and every layer in output { effect.start <= layer < effect.end }
 }
 
 spec fn holds_all_that_it_acts_on(stack: Stack, effect: Effect, output: [Int]) -> Bool {
@@ -70,15 +90,48 @@ spec fn holds_all_that_it_acts_on(stack: Stack, effect: Effect, output: [Int]) -
   }
 }
 
-spec fn required_layers_stand_alone(stack: Stack, outputs: [List<Int>]) -> Bool {
+spec fn are_fused(outputs: [List<Int>], first: Int, second: Int) -> Bool {
+  any output in outputs { output.has(first) and output.has(second) }
+}
+
+spec fn blended_groups_stay_whole(stack: Stack, outputs: [List<Int>]) -> Bool {
+  every effect in stack.effects {
+    effect.action is not :blend(_)
+      or every layer in effect.start..effect.end { are_fused(outputs, effect.start, layer) }
+  }
+}
+
+spec fn faded_overlaps_are_fused(stack: Stack, outputs: [List<Int>]) -> Bool {
+  every fade in stack.fades {
+    every upper in fade.start..fade.end {
+      every lower in fade.start..upper {
+        are_fused(outputs, lower, upper) or not stack.share_a_pixel(lower, upper)
+      }
+    }
+  }
+}
+
+spec fn required_layers_stay_editable(stack: Stack, outputs: [List<Int>]) -> Bool {
   every output in outputs {
-    every layer in output { not stack.layers[layer].is_required or output.size == 1 }
+    every layer in output {
+      not stack.layers[layer].is_required
+        or (output.size == 1 and is_editable_alone(stack.layers[layer]))
+    }
+  }
+}
+
+pub spec fn is_editable_alone(layer: Layer) -> Bool {
+  match layer.kind {
+    :adjustment => false
+    :image => not layer.is_clipped
+    :text | :shape | :group => not (layer.is_clipped or layer.is_masked)
   }
 }
 
 // Returns the output that each layer is in, or none unless each is listed just once, and in order.
 fn find_places(layer_count: Size, outputs: [List<Int>]) -> List<Int>? {
   claim if result is some(places) { places.size == layer_count and are_places(places, outputs) }
+  claim (result is not none) == each_layer_is_placed_once(layer_count, outputs)
 
   var places = List<Int>()
   for layer in 0..layer_count {
@@ -98,7 +151,7 @@ fn are_places(places: [Int], outputs: [List<Int>]) -> Bool {
 }
 
 fn keeps_order(stack: Stack, outputs: [List<Int>]) -> Bool {
-  claim if result { overlapping_layers_stay_in_order(stack, outputs) }
+  claim result == overlapping_layers_stay_in_order(stack, outputs)
 
   for place, output in outputs {
     for lower_place in 0..place {
@@ -110,7 +163,7 @@ fn keeps_order(stack: Stack, outputs: [List<Int>]) -> Bool {
 }
 
 fn may_lie_on(stack: Stack, uppers: [Int], lowers: [Int]) -> Bool {
-  claim if result { none_has_passed(stack, uppers, lowers) }
+  claim result == none_has_passed(stack, uppers, lowers)
 
   for upper in uppers {
     for lower in lowers {
@@ -122,7 +175,7 @@ fn may_lie_on(stack: Stack, uppers: [Int], lowers: [Int]) -> Bool {
 }
 
 fn keeps_effects(stack: Stack, editor: Editor, outputs: [List<Int>]) -> Bool {
-  claim if result { unsupported_effects_are_fused(stack, editor, outputs) }
+  claim result == unsupported_effects_are_fused(stack, editor, outputs)
 
   for effect in stack.effects {
     for output in outputs {
@@ -136,7 +189,7 @@ fn keeps_effects(stack: Stack, editor: Editor, outputs: [List<Int>]) -> Bool {
 }
 
 fn has_backdrop(stack: Stack, effect: Effect, output: [Int]) -> Bool {
-  claim if result { holds_all_that_it_acts_on(stack, effect, output) }
+  claim result == holds_all_that_it_acts_on(stack, effect, output)
 
   for upper in output {
     if not (effect.start <= upper < effect.end) { continue }
@@ -151,22 +204,35 @@ fn has_backdrop(stack: Stack, effect: Effect, output: [Int]) -> Bool {
 }
 
 // A group with a blend of its own is one picture.
-fn keeps_blended_groups(stack: Stack, places: [Int]) -> Bool {
-  stack.effects.all(effect => {
-    effect.action is not :blend(_)
-      or every layer in effect.start..effect.end { places[layer] == places[effect.start] }
-  })
+fn keeps_blended_groups(stack: Stack, outputs: [List<Int>], places: [Int]) -> Bool {
+  proved require are_places(places, outputs)
+  claim result == blended_groups_stay_whole(stack, outputs)
+
+  for effect in stack.effects {
+    if effect.action is not :blend(_) { continue }
+
+    for layer in effect.start..effect.end {
+      if places[layer] != places[effect.start] { return false }
+    }
+  }
+
+  true
 }
 
 // If overlapping layers were faded separately, the lower one would show through the upper one.
-fn keeps_fades(stack: Stack, places: [Int]) -> Bool {
-  stack.fades.all(fade => {
-    every upper in fade.start..fade.end {
-      every lower in fade.start..upper {
-        places[lower] == places[upper] or not stack.overlap(lower, upper)
+fn keeps_fades(stack: Stack, outputs: [List<Int>], places: [Int]) -> Bool {
+  proved require are_places(places, outputs)
+  claim result == faded_overlaps_are_fused(stack, outputs)
+
+  for fade in stack.fades {
+    for upper in fade.start..fade.end {
+      for lower in fade.start..upper {
+        if places[lower] != places[upper] and stack.overlap(lower, upper) { return false }
       }
     }
-  })
+  }
+
+  true
 }
 
 fn keeps_required(stack: Stack, outputs: [List<Int>]) -> Bool {

@@ -31,6 +31,12 @@ test "a blend is fused with what's beneath it, unless the editor can apply it to
   expect not accepts(layers, [[0], [1, 2]], [:screen])
 }
 
+test "a blend isn't left to the editor from inside an isolated group that has layers below it" {
+  layers = [image("a"), blended(:normal, group("g", [image("b"), blended(:screen, image("c"))]))]
+  expect accepts(layers, [[0], [1, 2]], [:screen])
+  expect not accepts(layers, [[0], [1], [2]], [:screen])
+}
+
 test "a blended group isn't split, and nor are the layers that overlap in a faded one" {
   pair = group("g", [image("b"), image("c")])
   layers = [image("a"), each(blended(:screen, pair), faded(0.5, pair), masked(pair))]

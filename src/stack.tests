@@ -1,3 +1,4 @@
+import ./judge
 import ./sketch {
   adjustment, blended, clipped, design_of, faded, group, hidden, image, masked, opaque, strip, text,
 }
@@ -61,4 +62,20 @@ test "only a layer that hides the whole overlap stops a blend" {
 test "a mask spoils text for editing, but not an image" {
   stack = flatten(design_of([masked(group("g", [image("a"), text("b")])), text("c")]))
   expect stack.layers.map(layer => layer.can_stay_editable()) == [true, false, true]
+}
+
+test "in larger designs too, layers overlap and act on each other just where the judge says" {
+  for seed in 0..3_000 {
+    source = sketch.random_design(u64(seed), 14)
+    stack = flatten(source)
+    rules = judge.judge_of(source)
+    expect stack.layers.map(layer => layer.id) == rules.leaves.map(leaf => leaf.node.id)
+    for upper in 0..stack.layers.size {
+      for lower in 0..upper {
+        expect stack.overlap(upper, lower) == rules.overlaps.has((upper, lower))
+        expect stack.effects.any(effect => stack.acts_on(effect, upper, lower))
+          == rules.backdrops.any(tie => tie.upper == upper and tie.lower == lower)
+      }
+    }
+  }
 }

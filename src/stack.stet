@@ -4,6 +4,7 @@
 import json
 import ./area { Area }
 import ./design { Blend, Bounds, Design, Kind, Node, Priority }
+import ./visibility { Surroundings, hidden_below, hidden_on, visible_below, visible_on }
 
 pub data Layer {
   id: Text,
@@ -113,30 +114,59 @@ fn Stack.hides(self, part: Area, lower: Int, upper: Int) -> Bool {
 }
 
 pub fn flatten(design: Design) -> Stack {
+  claim identical(result.layers, visibility.visible_layers(design))
+  claim result.hidden == visibility.hidden_ids(design)
+
   var stack = Stack {}
   stack.add_siblings(design.layers, Setting { window: design.canvas.area() })
   stack
 }
 
-fn Stack.add_siblings(edit self, siblings: [Node], setting: Setting) {
-  for at, node in siblings {
-    if node.clipped { continue }
+spec fn Setting.around(self) -> Surroundings {
+  Surroundings {
+    window: @window,
+    opacity: @opacity,
+    is_masked: @is_masked,
+    is_clipped: @is_clipped,
+  }
+}
 
-    above = siblings[at + 1..]
-    clipped = above[..above.find_where(next => not next.clipped) else above.size]
-    @add_base(node, clipped, setting)
+fn Stack.add_siblings(edit self, siblings: [Node], setting: Setting) {
+  claim identical(@layers, old @layers + visible_below(siblings, siblings.size, setting.around()))
+  claim @hidden == old @hidden + hidden_below(siblings, siblings.size)
+
+  var at = 0
+  while at < siblings.size {
+    invariant 0 <= at <= siblings.size and visibility.base_of(siblings, at) == at
+    invariant identical(@layers, old @layers + visible_below(siblings, at, setting.around()))
+    invariant @hidden == old @hidden + hidden_below(siblings, at)
+
+    var end = at + 1
+    while end < siblings.size and siblings[end].clipped {
+      invariant at < end <= siblings.size and visibility.base_of(siblings, end - 1) == at
+
+      end += 1
+    }
+
+    proof visibility.by_bases(siblings, at, end, setting.around())
+    @add_base(siblings[at], siblings[at + 1..end], setting)
+    at = end
   }
 }
 
 // A base and the layers that are clipped to it are shown, hidden and blended as one.
 fn Stack.add_base(edit self, base: Node, clipped: [Node], setting: Setting) {
+  claim identical(@layers, old @layers + visible_on(base, clipped, setting.around()))
+  claim @hidden == old @hidden + hidden_on(base, clipped)
+
   start = @layers.size
   @add_node(base, setting, is_in_clipping: not clipped.is_empty())
 
-  var window = area.nowhere
-  for layer in @layers[start..] { window = window.hull(layer.area) }
+  window = hull_of(@layers[start..])
+  for at, node in clipped {
+    invariant identical(@layers, old @layers + visible_on(base, clipped[..at], setting.around()))
+    invariant @hidden == old @hidden + hidden_on(base, clipped[..at])
 
-  for node in clipped {
     if not base.visible {
       @hide(node)
       continue
@@ -156,9 +186,25 @@ fn Stack.add_base(edit self, base: Node, clipped: [Node], setting: Setting) {
   }
 }
 
+fn hull_of(layers: [Layer]) -> Area {
+  claim result == visibility.box_around(layers)
+
+  var hull = area.nowhere
+  for at, layer in layers {
+    invariant hull == visibility.box_around(layers[..at])
+
+    hull = hull.hull(layer.area)
+  }
+
+  hull
+}
+
 // Clipping isolates a group even if what's clipped to it is hidden. Otherwise, hiding some layers
 // in order to render the others would change how those blend.
 fn Stack.add_node(edit self, node: Node, outer: Setting, is_in_clipping: Bool) {
+  claim identical(@layers, old @layers + visibility.visible_in(node, outer.around()))
+  claim @hidden == old @hidden + visibility.hidden_in(node)
+
   if not node.visible { return @hide(node) }
 
   setting = outer.inside(node)
@@ -220,6 +266,9 @@ fn Stack.add_effect(edit self, owner: Node, action: Action, floor: Size, start: 
 }
 
 fn Stack.hide(edit self, node: Node) {
+  claim identical(@layers, old @layers)
+  claim @hidden == old @hidden + visibility.all_in(node)
+
   if node.kind is not :group { @hidden.push(node.id) }
   for inner in node.layers { @hide(inner) }
 }

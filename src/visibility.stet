@@ -1,0 +1,135 @@
+// What a design shows, for claims to use. Each layer is described by looking down and outward from
+// it, without the code that flattens a design, so that a slip there can't change this too.
+import ./area { Area }
+import ./design { Design, Node }
+import ./stack { Layer }
+
+// What the canvas, the groups around a node and its clipping do to it.
+pub data Surroundings {
+  window: Area,
+  opacity: F64 = 1.0,
+  is_masked: Bool = false,
+  is_clipped: Bool = false,
+}
+
+// From the bottom to the top.
+pub spec fn visible_layers(design: Design) -> [Layer] {
+  visible_below(design.layers, design.layers.size, Surroundings { window: design.canvas.area() })
+}
+
+pub spec fn hidden_ids(design: Design) -> [Text] { hidden_below(design.layers, design.layers.size) }
+
+// The position of what this node is clipped to, or else its own.
+pub spec fn base_of(siblings: [Node], at: Int) -> Int {
+  claim 0 <= result <= max(at, 0)
+
+  if 0 < at < siblings.size and siblings[at].clipped {
+    base_of(siblings, at - 1)
+  } else {
+    max(at, 0)
+  }
+}
+
+pub spec fn visible_below(siblings: [Node], end: Int, around: Surroundings) -> [Layer] {
+  if not (0 < end <= siblings.size) { return [] }
+
+  node = siblings[end - 1]
+  base = base_of(siblings, end - 1)
+  own = if base == end - 1 {
+    visible_in(node, around)
+  } else if siblings[base].visible {
+    window = box_around(visible_in(siblings[base], around))
+    visible_in(node, Surroundings { ..around, window, is_clipped: true })
+  } else {
+    []
+  }
+
+  visible_below(siblings, end - 1, around) + own
+}
+
+pub spec fn visible_in(node: Node, around: Surroundings) -> [Layer] {
+  if not node.visible { return [] }
+
+  inner = around.within(node)
+  if node.kind is :group { return visible_below(node.layers, node.layers.size, inner) }
+
+  [
+    Layer {
+      id: node.id,
+      kind: node.kind,
+      bounds: node.bounds,
+      content: node.content,
+      priority: node.priority,
+      is_required: node.required,
+      area: inner.window,
+      opacity: inner.opacity,
+      is_masked: inner.is_masked,
+      is_clipped: inner.is_clipped,
+    },
+  ]
+}
+
+pub spec fn Surroundings.within(self, node: Node) -> Surroundings {
+  Surroundings {
+    window: cropped(cropped(@window, node.bounds), node.mask?.bounds),
+    opacity: @opacity * node.opacity,
+    is_masked: @is_masked or node.mask is not none,
+    is_clipped: @is_clipped,
+  }
+}
+
+spec fn cropped(window: Area, bounds: design.Bounds?) -> Area {
+  if bounds is some(box) { window.intersection(box.area()) } else { window }
+}
+
+pub spec fn box_around(layers: [Layer]) -> Area {
+  last = layers.last() else return area.nowhere
+  box_around(layers[..layers.size - 1]).hull(last.area)
+}
+
+pub spec fn hidden_below(siblings: [Node], end: Int) -> [Text] {
+  if not (0 < end <= siblings.size) { return [] }
+
+  node = siblings[end - 1]
+  is_base_visible = siblings[base_of(siblings, end - 1)].visible
+  hidden_below(siblings, end - 1) + if is_base_visible { hidden_in(node) } else { all_in(node) }
+}
+
+pub spec fn hidden_in(node: Node) -> [Text] {
+  if not node.visible { return all_in(node) }
+  if node.kind is :group { hidden_below(node.layers, node.layers.size) } else { [] }
+}
+
+// The ids of all the layers in a node, at any depth.
+pub spec fn all_in(node: Node) -> [Text] {
+  own: [Text] = if node.kind is :group { [] } else { [node.id] }
+  own + node.layers.flat_map(inner => all_in(inner))
+}
+
+// Flattening takes a base and all that's clipped to it at once. The rest of this file restates the
+// above in that way.
+pub spec fn visible_on(base: Node, clipped: [Node], around: Surroundings) -> [Layer] {
+  own = visible_in(base, around)
+  last = clipped.last() else return own
+  inner = Surroundings { ..around, window: box_around(own), is_clipped: true }
+  visible_on(base, clipped[..clipped.size - 1], around)
+    + if base.visible { visible_in(last, inner) } else { [] }
+}
+
+pub spec fn hidden_on(base: Node, clipped: [Node]) -> [Text] {
+  last = clipped.last() else return hidden_in(base)
+  hidden_on(base, clipped[..clipped.size - 1])
+    + if base.visible { hidden_in(last) } else { all_in(last) }
+}
+
+pub proof fn by_bases(siblings: [Node], at: Int, end: Int, around: Surroundings) {
+  require 0 <= at < end <= siblings.size and base_of(siblings, end - 1) == at
+  claim identical(
+    visible_below(siblings, end, around),
+    visible_below(siblings, at, around) + visible_on(siblings[at], siblings[at + 1..end], around),
+  )
+  claim hidden_below(siblings, end)
+    == hidden_below(siblings, at) + hidden_on(siblings[at], siblings[at + 1..end])
+
+  if end > at + 1 { by_bases(siblings, at, end - 1, around) }
+}

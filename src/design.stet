@@ -90,6 +90,32 @@ pub fn Node.blend_mode(self) -> Blend {
   @blend else if @kind is :group { :pass_through } else { :normal }
 }
 
+// The ids of all the layers in these nodes, at any depth, whether they're visible or not.
+pub spec fn layer_ids(siblings: [Node]) -> [Text] { siblings.flat_map(node => node.layer_ids()) }
+
+pub spec fn Node.layer_ids(self) -> [Text] {
+  own: [Text] = if @kind is :group { [] } else { [@id] }
+  own + layer_ids(@layers)
+}
+
+pub spec fn Node.has_no_stray_layers(self) -> Bool {
+  (@kind is :group or @layers.size == 0) and every inner in @layers { inner.has_no_stray_layers() }
+}
+
+// An id names one layer at most, and only groups hold layers.
+pub spec fn Design.is_well_formed(self) -> Bool {
+  (every id: Text { layer_ids(@layers).count_of(id) <= 1 })
+    and every node in @layers { node.has_no_stray_layers() }
+}
+
+// The set has gained each of these ids, none of which it had, and none of which is repeated.
+spec fn are_new(added: [Text], before: Set<Text>, after: Set<Text>) -> Bool {
+  every id: Text {
+    (if before.has(id) { after.has(id) })
+      and added.count_of(id) <= if after.has(id) and not before.has(id) { 1 } else { 0 }
+  }
+}
+
 fn Node.mistake(self) -> Mistake? {
   if @kind is :group {
     is_bare = @bounds is none and @content is none and @priority == 0 and not (@opaque or @required)
@@ -104,8 +130,16 @@ fn Node.mistake(self) -> Mistake? {
 }
 
 fn validate(siblings: [Node], edit ids: Set<Text>) {
+  claim if succeeds { are_new(layer_ids(siblings), old ids, ids) }
+  claim if succeeds {
+    every node in siblings { node.has_no_stray_layers() }
+  }
+
   var base_kind: Kind? = none
-  for node in siblings {
+  for at, node in siblings {
+    invariant are_new(layer_ids(siblings[..at]), old ids, ids)
+    invariant every done in siblings[..at] { done.has_no_stray_layers() }
+
     id = node.id
     if not ids.add(id) { fail InvalidLayer { id, mistake: :repeated_id } }
     if node.mistake() is some(mistake) { fail InvalidLayer { id, mistake } }
@@ -124,6 +158,8 @@ fn validate(siblings: [Node], edit ids: Set<Text>) {
 
 // An unknown field is an error, since a misspelled blend or mask would spoil the picture unnoticed.
 pub fn parse(source: [u8]) -> Design {
+  claim if succeeds { result.is_well_formed() }
+
   design = json.decode_strict<Design>(source, accepts_non_finite: false)
   var ids = Set<Text>()
   validate(design.layers, edit ids)

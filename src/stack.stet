@@ -267,7 +267,7 @@ fn Stack.add_effect(edit self, owner: Node, action: Action, floor: Size, start: 
 
 fn Stack.hide(edit self, node: Node) {
   claim identical(@layers, old @layers)
-  claim @hidden == old @hidden + visibility.all_in(node)
+  claim @hidden == old @hidden + node.layer_ids()
 
   if node.kind is not :group { @hidden.push(node.id) }
   for inner in node.layers { @hide(inner) }

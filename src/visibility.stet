@@ -1,7 +1,7 @@
 // What a design shows, for claims to use. Each layer is described by looking down and outward from
 // it, without the code that flattens a design, so that a slip there can't change this too.
 import ./area { Area }
-import ./design { Design, Node }
+import ./design { Bounds, Design, Node }
 import ./stack { Layer }
 
 // What the canvas, the groups around a node and its clipping do to it.
@@ -13,11 +13,11 @@ pub data Surroundings {
 }
 
 // From the bottom to the top.
-pub spec fn visible_layers(design: Design) -> [Layer] {
-  visible_below(design.layers, design.layers.size, Surroundings { window: design.canvas.area() })
+pub spec fn visible_layers(source: Design) -> [Layer] {
+  visible_below(source.layers, source.layers.size, Surroundings { window: source.canvas.area() })
 }
 
-pub spec fn hidden_ids(design: Design) -> [Text] { hidden_below(design.layers, design.layers.size) }
+pub spec fn hidden_ids(source: Design) -> [Text] { hidden_below(source.layers, source.layers.size) }
 
 // The position of what this node is clipped to, or else its own.
 pub spec fn base_of(siblings: [Node], at: Int) -> Int {
@@ -78,7 +78,7 @@ pub spec fn Surroundings.within(self, node: Node) -> Surroundings {
   }
 }
 
-spec fn cropped(window: Area, bounds: design.Bounds?) -> Area {
+spec fn cropped(window: Area, bounds: Bounds?) -> Area {
   if bounds is some(box) { window.intersection(box.area()) } else { window }
 }
 
@@ -92,18 +92,43 @@ pub spec fn hidden_below(siblings: [Node], end: Int) -> [Text] {
 
   node = siblings[end - 1]
   is_base_visible = siblings[base_of(siblings, end - 1)].visible
-  hidden_below(siblings, end - 1) + if is_base_visible { hidden_in(node) } else { all_in(node) }
+  hidden_below(siblings, end - 1) + if is_base_visible { hidden_in(node) } else { node.layer_ids() }
 }
 
 pub spec fn hidden_in(node: Node) -> [Text] {
-  if not node.visible { return all_in(node) }
+  if not node.visible { return node.layer_ids() }
   if node.kind is :group { hidden_below(node.layers, node.layers.size) } else { [] }
 }
 
-// The ids of all the layers in a node, at any depth.
-pub spec fn all_in(node: Node) -> [Text] {
-  own: [Text] = if node.kind is :group { [] } else { [node.id] }
-  own + node.layers.flat_map(inner => all_in(inner))
+// Whatever the flags say, no layer goes missing, and none is both visible and hidden.
+pub proof fn each_is_visible_or_hidden(source: Design, id: Text) {
+  require source.is_well_formed()
+  claim visible_layers(source).count(layer => layer.id == id) + hidden_ids(source).count_of(id)
+    == design.layer_ids(source.layers).count_of(id)
+
+  count_below(source.layers, source.layers.size, Surroundings { window: source.canvas.area() }, id)
+}
+
+proof fn count_below(siblings: [Node], end: Int, around: Surroundings, id: Text) {
+  require 0 <= end <= siblings.size and every node in siblings { node.has_no_stray_layers() }
+  claim visible_below(siblings, end, around).count(layer => layer.id == id)
+      + hidden_below(siblings, end).count_of(id)
+    == design.layer_ids(siblings[..end]).count_of(id)
+
+  if end == 0 { return }
+
+  window = box_around(visible_in(siblings[base_of(siblings, end - 1)], around))
+  count_below(siblings, end - 1, around, id)
+  count_in(siblings[end - 1], around, id)
+  count_in(siblings[end - 1], Surroundings { ..around, window, is_clipped: true }, id)
+}
+
+proof fn count_in(node: Node, around: Surroundings, id: Text) {
+  require node.has_no_stray_layers()
+  claim visible_in(node, around).count(layer => layer.id == id) + hidden_in(node).count_of(id)
+    == node.layer_ids().count_of(id)
+
+  count_below(node.layers, node.layers.size, around.within(node), id)
 }
 
 // Flattening takes a base and all that's clipped to it at once. The rest of this file restates the
@@ -119,7 +144,7 @@ pub spec fn visible_on(base: Node, clipped: [Node], around: Surroundings) -> [La
 pub spec fn hidden_on(base: Node, clipped: [Node]) -> [Text] {
   last = clipped.last() else return hidden_in(base)
   hidden_on(base, clipped[..clipped.size - 1])
-    + if base.visible { hidden_in(last) } else { all_in(last) }
+    + if base.visible { hidden_in(last) } else { last.layer_ids() }
 }
 
 pub proof fn by_bases(siblings: [Node], at: Int, end: Int, around: Surroundings) {

@@ -4,6 +4,7 @@
 import json
 import ./area { Area }
 import ./design { Blend, Bounds, Design, Kind, Node, Priority }
+import ./features { Feature, Site }
 import ./visibility { Surroundings, hidden_below, hidden_on, visible_below, visible_on }
 
 pub data Layer {
@@ -113,9 +114,25 @@ fn Stack.hides(self, part: Area, lower: Int, upper: Int) -> Bool {
   part.is_hidden_by(covers)
 }
 
+spec fn Stack.has(self, feature: Feature) -> Bool {
+  match feature {
+    :effect(_, _, _, _) => any effect in @effects {
+      feature == :effect(effect.action, effect.floor, effect.start, effect.end)
+    }
+    :fade(start, end) => any fade in @fades { fade.start == start and fade.end == end }
+    :solid(position) => any solid in @solids { solid == position }
+  }
+}
+
+// Nothing of the design is left out of this stack, and nothing is made up.
+pub spec fn Stack.describes(self, design: Design) -> Bool {
+  identical(@layers, visibility.visible_layers(design))
+    and @hidden == visibility.hidden_ids(design)
+    and every feature: Feature { @has(feature) == features.is_in_design(feature, design) }
+}
+
 pub fn flatten(design: Design) -> Stack {
-  claim identical(result.layers, visibility.visible_layers(design))
-  claim result.hidden == visibility.hidden_ids(design)
+  claim result.describes(design)
 
   var stack = Stack {}
   stack.add_siblings(design.layers, Setting { window: design.canvas.area() })
@@ -128,18 +145,33 @@ spec fn Setting.around(self) -> Surroundings {
     opacity: @opacity,
     is_masked: @is_masked,
     is_clipped: @is_clipped,
+    is_blended: @is_blended,
   }
+}
+
+spec fn Setting.site(self, before: Stack) -> Site {
+  Site { around: @around(), floor: @floor, start: before.layers.size }
 }
 
 fn Stack.add_siblings(edit self, siblings: [Node], setting: Setting) {
   claim identical(@layers, old @layers + visible_below(siblings, siblings.size, setting.around()))
   claim @hidden == old @hidden + hidden_below(siblings, siblings.size)
+  claim every feature: Feature {
+    @has(feature)
+      == ((old self).has(feature)
+        or features.is_below(feature, siblings, siblings.size, setting.site(old self)))
+  }
 
   var at = 0
   while at < siblings.size {
     invariant 0 <= at <= siblings.size and visibility.base_of(siblings, at) == at
     invariant identical(@layers, old @layers + visible_below(siblings, at, setting.around()))
     invariant @hidden == old @hidden + hidden_below(siblings, at)
+    invariant every feature: Feature {
+      @has(feature)
+        == ((old self).has(feature)
+          or features.is_below(feature, siblings, at, setting.site(old self)))
+    }
 
     var end = at + 1
     while end < siblings.size and siblings[end].clipped {
@@ -158,6 +190,10 @@ fn Stack.add_siblings(edit self, siblings: [Node], setting: Setting) {
 fn Stack.add_base(edit self, base: Node, clipped: [Node], setting: Setting) {
   claim identical(@layers, old @layers + visible_on(base, clipped, setting.around()))
   claim @hidden == old @hidden + hidden_on(base, clipped)
+  claim every feature: Feature {
+    @has(feature)
+      == ((old self).has(feature) or features.is_on(feature, base, clipped, setting.site(old self)))
+  }
 
   start = @layers.size
   @add_node(base, setting, is_in_clipping: not clipped.is_empty())
@@ -166,6 +202,12 @@ fn Stack.add_base(edit self, base: Node, clipped: [Node], setting: Setting) {
   for at, node in clipped {
     invariant identical(@layers, old @layers + visible_on(base, clipped[..at], setting.around()))
     invariant @hidden == old @hidden + hidden_on(base, clipped[..at])
+    invariant every feature: Feature {
+      @has(feature)
+        == ((old self).has(feature)
+          or features.is_in(feature, base, setting.site(old self), clipped.size > 0)
+          or features.is_in_clipped(feature, base, clipped[..at], setting.site(old self)))
+    }
 
     if not base.visible {
       @hide(node)
@@ -204,6 +246,11 @@ fn hull_of(layers: [Layer]) -> Area {
 fn Stack.add_node(edit self, node: Node, outer: Setting, is_in_clipping: Bool) {
   claim identical(@layers, old @layers + visibility.visible_in(node, outer.around()))
   claim @hidden == old @hidden + visibility.hidden_in(node)
+  claim every feature: Feature {
+    @has(feature)
+      == ((old self).has(feature)
+        or features.is_in(feature, node, outer.site(old self), is_in_clipping))
+  }
 
   if not node.visible { return @hide(node) }
 
@@ -266,7 +313,7 @@ fn Stack.add_effect(edit self, owner: Node, action: Action, floor: Size, start: 
 }
 
 fn Stack.hide(edit self, node: Node) {
-  claim identical(@layers, old @layers)
+  claim identical(self, Stack { ..old self, hidden: @hidden })
   claim @hidden == old @hidden + node.layer_ids()
 
   if node.kind is not :group { @hidden.push(node.id) }

@@ -10,6 +10,7 @@ pub data Surroundings {
   opacity: F64 = 1.0,
   is_masked: Bool = false,
   is_clipped: Bool = false,
+  is_blended: Bool = false,
 }
 
 // From the bottom to the top.
@@ -75,6 +76,7 @@ pub spec fn Surroundings.within(self, node: Node) -> Surroundings {
     opacity: @opacity * node.opacity,
     is_masked: @is_masked or node.mask is not none,
     is_clipped: @is_clipped,
+    is_blended: @is_blended or (node.blend else :normal) is not :normal | :pass_through,
   }
 }
 

@@ -1,6 +1,7 @@
 // What the artist hands to the creator: the new document, what to render for it, and what was lost.
 import json { Json }
 import ./area
+import ./delivery
 import ./design { Blend, Bounds, Canvas, Kind }
 import ./editor { Editor }
 import ./plan { Plan }
@@ -42,15 +43,25 @@ pub table State | is_editable: Bool {
 pub Handoff is Json
 
 pub fn prepare(canvas: Canvas, stack: Stack, editor: Editor, plan: Plan) -> Handoff {
+  claim delivery.tells(result, stack, editor, plan.outputs)
+  claim result.document.canvas == canvas and result.is_best == plan.is_best
+
   why = Reasons { stack, editor, bonds: plan.bonds }
   var layers = List<PlainLayer>(), renders = List<Render>(), editability = List<Outcome>()
-  for output in plan.outputs {
+  for place, output in plan.outputs {
+    invariant delivery.has_outputs(layers, renders, stack, editor, plan.outputs[..place])
+    invariant delivery.are_named_apart(renders, stack)
+    invariant every render in renders {
+      any layer in layers { layer.id == render.id }
+    }
+
+    invariant delivery.reports_each_layer(editability, layers, stack, plan.outputs[..place])
+
     blend = blend_of(output, stack, editor)
-    state = state_of(output, stack)
-    if state is :editable {
+    if state_of(output, stack) is :editable {
       layers.push(kept_layer(stack.layers[output[0]], blend))
     } else {
-      render = render_of(output, stack, number: renders.size + 1)
+      render = render_of(output, stack, renders)
       layers.push(PlainLayer {
         id: render.id,
         kind: :image,
@@ -63,22 +74,7 @@ pub fn prepare(canvas: Canvas, stack: Stack, editor: Editor, plan: Plan) -> Hand
       renders.push(render)
     }
 
-    for position in output {
-      layer = stack.layers[position]
-      reason: Text? = match state {
-        :editable => none
-        :mask_applied | :rasterized => reasons.for_rendering(layer)
-        :fused => why.for_loss(position)
-      }
-
-      editability.push(Outcome {
-        id: layer.id,
-        priority: layer.priority,
-        output: layers[layers.size - 1].id,
-        state,
-        reason,
-      })
-    }
+    editability.append(outcomes_of(output, layers[place].id, stack, why))
   }
 
   Handoff {
@@ -91,6 +87,31 @@ pub fn prepare(canvas: Canvas, stack: Stack, editor: Editor, plan: Plan) -> Hand
 }
 
 pub fn Handoff.to_json(self) -> Text { json.pretty(json.encode(self)) + "\n" }
+
+fn outcomes_of(output: [Int], output_id: Str, stack: Stack, why: Reasons) -> List<Outcome> {
+  claim delivery.reports_output(result, output_id, stack, output)
+
+  state = state_of(output, stack)
+  var outcomes = List<Outcome>()
+  for position in output {
+    layer = stack.layers[position]
+    reason: Text? = match state {
+      :editable => none
+      :mask_applied | :rasterized => reasons.for_rendering(layer)
+      :fused => why.for_loss(position)
+    }
+
+    outcomes.push(Outcome {
+      id: layer.id,
+      priority: layer.priority,
+      output: output_id,
+      state,
+      reason,
+    })
+  }
+
+  outcomes
+}
 
 fn state_of(output: [Int], stack: Stack) -> State {
   [position] = output else return :fused
@@ -105,6 +126,8 @@ fn state_of(output: [Int], stack: Stack) -> State {
 }
 
 fn blend_of(output: [Int], stack: Stack, editor: Editor) -> Blend {
+  claim delivery.is_right_blend(result, stack, editor, output)
+
   for effect in stack.effects {
     if effect.action is :blend(blend) and editor.applies(effect, output) { return blend }
   }
@@ -124,9 +147,15 @@ fn kept_layer(layer: Layer, blend: Blend) -> PlainLayer {
   }
 }
 
-fn render_of(output: [Int], stack: Stack, number: Int) -> Render {
-  var id = "render-{number}"
-  while stack.layers.any(layer => layer.id == id) { id.add("_") }
+fn render_of(output: [Int], stack: Stack, earlier: [Render]) -> Render {
+  claim delivery.is_render_of(result, stack, output)
+  claim every layer in stack.layers { layer.id != result.id }
+  claim every render in earlier { render.id != result.id }
+
+  var id = "render-{earlier.size + 1}"
+  while stack.layers.any(layer => layer.id == id) or earlier.any(render => render.id == id) {
+    id.add("_")
+  }
 
   var hull = area.nowhere
   for position in output { hull = hull.hull(stack.layers[position].area) }

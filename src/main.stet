@@ -3,10 +3,13 @@ import cli
 import io
 import json
 import system
+import ./delivery
 import ./design { Blend, Design }
 import ./editor { Editor, LayerLimit }
+import ./guarantees
 import ./handoff { Handoff }
 import ./plan
+import ./promises
 import ./reasons
 import ./stack
 import ./summary
@@ -55,6 +58,10 @@ fn deliver(made: Handoff, out: cli.FileOrDash?) {
   io.with_stdout(add => add(summary.describe(made)))
 }
 
+spec fn Options.asks_for(self, target: Editor) -> Bool {
+  target.max_layers == @max_layers and target.blends == @blends
+}
+
 fn run(options: Options) {
   source = read_design(options) catch e {
     fail match e {
@@ -73,7 +80,9 @@ fn run(options: Options) {
     fail Failure { trouble: :refused, lines }
   }
 
-  deliver(handoff.prepare(source.canvas, flat, target, fitted), options.out) catch e {
+  made = handoff.prepare(source.canvas, flat, target, fitted)
+  proof promises.follow(source, flat, target, fitted.outputs, made)
+  deliver(made, options.out) catch e {
     fail Failure { trouble: :output_lost, lines: ["can't write the output: {e}"] }
   }
 }
@@ -82,6 +91,21 @@ fn main() -> u8 {
   // Nothing is saved for a design that's refused.
   claim before deliver(_, _) { plan.fit returned _ }
   claim never uses files except [files.read, deliver]
+
+  // What's delivered keeps the rules, for the design that was read and the editor that was named.
+  claim before deliver(made, _) {
+    any cli.read<Options>(_, _, _, _, _) returned options {
+      any design.parse(_) returned source {
+        any plan.fit(flat, target, _) returned fitted {
+          options.asks_for(target)
+            and promises.are_kept(source, target, made)
+            and flat.describes(source)
+            and guarantees.all_hold(flat, target, fitted.outputs)
+            and delivery.tells(made, flat, target, fitted.outputs)
+        }
+      }
+    }
+  }
 
   options = cli.read<Options>("layerfit") catch e { return cli.report(e) }
   run(options) catch failure {

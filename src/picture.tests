@@ -1,5 +1,6 @@
 // Paints a design pixel by pixel, as an art program would, to show that its handoff looks the same.
 // The painter reads only the design's tree, and shares no code with the planner.
+import json
 import random
 import ./design { Blend, Bounds, Node }
 import ./editor { Editor }
@@ -138,9 +139,12 @@ fn expect_same_picture(seed: u64) -> Bool {
     blends: if seed % 3 == 0 { [] } else { [:multiply] },
   }
 
-  flat = stack.flatten(source)
+  // The proofs begin after the JSON is read and end before it's written, so both are included here.
+  flat = stack.flatten(design.parse(json.encode_deep(source)))
   fitted = plan.fit(flat, target) catch _ { return false }
-  made = handoff.prepare(source.canvas, flat, target, fitted)
+  prepared = handoff.prepare(source.canvas, flat, target, fitted)
+  made = json.decode_strict<Handoff>(prepared.to_json())
+  expect made == prepared
 
   visible = visible_layers(source.layers).map(node => node.id).sorted()
   placed = made.document.layers.flat_map(layer => {

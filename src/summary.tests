@@ -1,0 +1,24 @@
+import ./editor { Editor }
+import ./plan
+import ./sketch
+import ./stack
+
+test "the summary names each layer that lost anything once, with the most important first" {
+  var losses = 0
+  for seed in 0..500 {
+    source = sketch.random_design(u64(seed), 8)
+    flat = stack.flatten(source)
+    target = Editor { max_layers: 1 + seed % 8 }
+    fitted = plan.fit(flat, target) catch _ { continue }
+    made = handoff.prepare(source.canvas, flat, target, fitted)
+
+    (_, section) = describe(made).cut_text("Editability lost:\n")
+    rows = (section else "").lines().map(line => line.words().list())
+    lost = made.editability.filter(outcome => outcome.state is not :editable)
+    expect rows.map(row => Text(row[0])).sorted() == lost.map(outcome => outcome.id).sorted()
+    expect rows.map(row => row[2]).reversed().is_sorted()
+    losses += lost.size
+  }
+
+  expect losses > 1_000
+}

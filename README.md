@@ -72,5 +72,15 @@ It's also proved that the command saves nothing unless the planner returned a pl
   important ones. Small designs are compared with a search of every plan.
 - Reading the JSON, the wording of reasons, and that a crash never leaves half a handoff.
 
-A design of up to 200 layers fits into a dozen in under a second, and one of 10,000 in about ten.
-Hundreds of layers with `--blend` modes, under a limit near 100, can take minutes.
+## How long it takes
+`slow/timing.py` fits scattered layers into a dozen, with `--blend multiply`. These are its times on
+one machine, and not limits.
+
+| Layers | Share that multiply | Designs | Median | Slowest |
+|-|-|-|-|-|
+| 200 | none | 135 | 0.01 s | 0.9 s |
+| 200 | 30% to 90% | 405 | 0.01 s | 1.9 s |
+| 10,000 | none | 9 | 8 s | 17 s |
+| 10,000 | 1% | 9 | 57 s | several minutes |
+
+Hundreds of layers with `--blend` modes, under a limit near 100, can take minutes too.

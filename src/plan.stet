@@ -6,7 +6,7 @@ import ./packing { Packing }
 import ./selection { Candidate }
 import ./stack { Stack }
 
-const default_effort = 100_000_000  // This is about a second's search.
+const default_effort = 100_000_000  // This is a search of a second or two.
 
 // Only `fit` can make one of these.
 pub type Plan {

@@ -1,0 +1,47 @@
+#!/usr/bin/env python3
+"""Prints the times that README.md quotes. Run it as `slow/timing.py tmp/main`, after `stet build`."""
+import json
+import math
+import random
+import statistics
+import subprocess
+import sys
+import time
+
+
+def scattered(count, priorities, multiply_share, largest, seed):
+    rng = random.Random(seed)
+    layers = [{
+        "id": str(index),
+        "kind": rng.choice(["text", "image", "shape"]),
+        "bounds": {"x": rng.randrange(1200), "y": rng.randrange(700),
+                   "width": rng.randrange(10, largest), "height": rng.randrange(10, largest // 2)},
+        "priority": rng.randrange(priorities),
+        "blend": "multiply" if rng.random() < multiply_share else "normal",
+    } for index in range(count)]
+    return json.dumps({"canvas": {"width": 1280, "height": 720}, "layers": layers}).encode()
+
+
+def seconds(design):
+    """Gives up after a minute, and then returns infinity."""
+    start = time.monotonic()
+    try:
+        subprocess.run([sys.argv[1], "-", "--blend", "multiply"], input=design, check=True,
+                       stdout=subprocess.DEVNULL, timeout=60)
+    except subprocess.TimeoutExpired:
+        return math.inf
+    return time.monotonic() - start
+
+
+def measure(count, multiply_share, seeds):
+    times = [seconds(scattered(count, priorities, multiply_share, largest, seed))
+             for priorities in (1, 3, 10) for largest in (60, 150, 400) for seed in range(seeds)]
+    print(f"{count} layers, {multiply_share:.0%} multiply: of {len(times)} designs, "
+          f"the median took {statistics.median(times):.2f} s and the slowest {max(times):.2f} s", flush=True)
+
+
+if __name__ == "__main__":
+    for share in (0, 0.3, 0.6, 0.9):
+        measure(200, share, seeds=15)
+    measure(10_000, 0, seeds=1)
+    measure(10_000, 0.01, seeds=1)

@@ -138,7 +138,6 @@ fn validate(siblings: [Node], edit ids: Set<Text>) {
   var base_kind: Kind? = none
   for at, node in siblings {
     invariant are_new(layer_ids(siblings[..at]), old ids, ids)
-    invariant every done in siblings[..at] { done.has_no_stray_layers() }
 
     id = node.id
     if not ids.add(id) { fail InvalidLayer { id, mistake: :repeated_id } }

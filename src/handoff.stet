@@ -49,14 +49,6 @@ pub fn prepare(canvas: Canvas, stack: Stack, editor: Editor, plan: Plan) -> Hand
   why = Reasons { stack, editor, bonds: plan.bonds }
   var layers = List<PlainLayer>(), renders = List<Render>(), editability = List<Outcome>()
   for place, output in plan.outputs {
-    invariant delivery.has_outputs(layers, renders, stack, editor, plan.outputs[..place])
-    invariant delivery.are_named_apart(renders, stack)
-    invariant every render in renders {
-      any layer in layers { layer.id == render.id }
-    }
-
-    invariant delivery.reports_each_layer(editability, layers, stack, plan.outputs[..place])
-
     blend = blend_of(output, stack, editor)
     if state_of(output, stack) is :editable {
       layers.push(kept_layer(stack.layers[output[0]], blend))

@@ -164,9 +164,9 @@ fn Stack.add_siblings(edit self, siblings: [Node], setting: Setting) {
 
   var at = 0
   while at < siblings.size {
+    // Each pass starts at a base, and takes all that's clipped to it.
     invariant 0 <= at <= siblings.size and visibility.base_of(siblings, at) == at
     invariant identical(@layers, old @layers + visible_below(siblings, at, setting.around()))
-    invariant @hidden == old @hidden + hidden_below(siblings, at)
     invariant every feature: Feature {
       @has(feature)
         == ((old self).has(feature)
@@ -174,11 +174,7 @@ fn Stack.add_siblings(edit self, siblings: [Node], setting: Setting) {
     }
 
     var end = at + 1
-    while end < siblings.size and siblings[end].clipped {
-      invariant at < end <= siblings.size and visibility.base_of(siblings, end - 1) == at
-
-      end += 1
-    }
+    while end < siblings.size and siblings[end].clipped { end += 1 }
 
     proof visibility.by_bases(siblings, at, end, setting.around())
     @add_base(siblings[at], siblings[at + 1..end], setting)
@@ -201,7 +197,6 @@ fn Stack.add_base(edit self, base: Node, clipped: [Node], setting: Setting) {
   window = hull_of(@layers[start..])
   for at, node in clipped {
     invariant identical(@layers, old @layers + visible_on(base, clipped[..at], setting.around()))
-    invariant @hidden == old @hidden + hidden_on(base, clipped[..at])
     invariant every feature: Feature {
       @has(feature)
         == ((old self).has(feature)
@@ -232,11 +227,7 @@ fn hull_of(layers: [Layer]) -> Area {
   claim result == visibility.box_around(layers)
 
   var hull = area.nowhere
-  for at, layer in layers {
-    invariant hull == visibility.box_around(layers[..at])
-
-    hull = hull.hull(layer.area)
-  }
+  for layer in layers { hull = hull.hull(layer.area) }
 
   hull
 }

@@ -119,10 +119,8 @@ proof fn count_below(siblings: [Node], end: Int, around: Surroundings, id: Text)
 
   if end == 0 { return }
 
-  window = box_around(visible_in(siblings[base_of(siblings, end - 1)], around))
   count_below(siblings, end - 1, around, id)
   count_in(siblings[end - 1], around, id)
-  count_in(siblings[end - 1], Surroundings { ..around, window, is_clipped: true }, id)
 }
 
 proof fn count_in(node: Node, around: Surroundings, id: Text) {

@@ -9,6 +9,14 @@ pub spec fn Area.has_pixel(self, x: Int, y: Int) -> Bool {
   @left <= x < @right and @top <= y < @bottom
 }
 
+spec fn Area.holds(self, other: Area) -> Bool {
+  other.is_empty()
+    or (@left <= other.left
+      and @top <= other.top
+      and other.right <= @right
+      and other.bottom <= @bottom)
+}
+
 pub fn Area.is_empty(self) -> Bool { @left >= @right or @top >= @bottom }
 
 pub fn Area.intersection(self, other: Area) -> Area {
@@ -28,6 +36,10 @@ pub fn Area.intersection(self, other: Area) -> Area {
 pub fn Area.hull(self, other: Area) -> Area {
   claim every x: Int, y: Int {
     if @has_pixel(x, y) or other.has_pixel(x, y) { result.has_pixel(x, y) }
+  }
+
+  claim every box: Area {
+    if box.holds(self) and box.holds(other) { box.holds(result) }
   }
 
   if other.is_empty() { return self }

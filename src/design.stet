@@ -77,9 +77,19 @@ pub table Mistake   | message: Str {
 
 pub data InvalidLayer { id: Text, mistake: Mistake }
 
-pub fn Canvas.area(self) -> Area { Area { left: 0, top: 0, right: @width, bottom: @height } }
+pub fn Canvas.area(self) -> Area {
+  claim every x: Int, y: Int {
+    result.has_pixel(x, y) == (0 <= x < @width and 0 <= y < @height)
+  }
+
+  Area { left: 0, top: 0, right: @width, bottom: @height }
+}
 
 pub fn Bounds.area(self) -> Area {
+  claim every x: Int, y: Int {
+    result.has_pixel(x, y) == (0 <= x - @x < @width and 0 <= y - @y < @height)
+  }
+
   Area { left: @x, top: @y, right: Int(@x) + @width, bottom: Int(@y) + @height }
 }
 

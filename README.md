@@ -53,24 +53,42 @@ A group can't have `bounds`, `opaque`, `priority`, `required` or `content`.
 
 ## What's proved, and what's tested
 **Checked on every run.** The planner isn't proved. Each plan goes through a separate check, and one
-that fails stops the program before anything is written. It's proved that no plan skips the check,
-and that in a plan that passes:
-- each of the layers that were found to be visible is in exactly one output layer;
-- two layers whose areas share a pixel keep their stacking order;
-- a layer with an unsupported blend, an adjustment or a clipped layer is fused with every layer
-  within its reach that it shares a pixel with, unless an opaque layer lies between them there;
-- the limit is met, and no required layer is fused.
+that fails stops the program before anything is written. So the rules below hold of any handoff that
+you get, but it's only tested that you get one.
 
-It's also proved that the command saves nothing unless the planner returned a plan.
+**Proved, given that check,** of the design that was read, the options that were given and the
+handoff that's delivered ([src/promises.stet](src/promises.stet) has the rules):
+- Each visible layer is in exactly one output layer, and nothing else is in any.
+- Two layers whose areas share a pixel keep their stacking order, in a render's list too.
+- A blend, an adjustment or a clipped layer is fused with every layer within its reach that it shares
+  a pixel with, unless an opaque layer lies between them there. The one exception is a blend that the
+  editor has, which is fused with nothing else and isn't in an isolated group with layers below it.
+- A group with a blend is fused whole, and so are layers that overlap in a faded or masked group.
+- The limit is met. A required layer is kept as it is, or is a masked image that's rendered alone.
+- A kept layer has its own kind, bounds and content, and its opacity times its groups'. A render's
+  bounds crop none of its layers. An output layer has a blend only if that was left to the editor.
+- `editability` has each visible layer's output and true state, and a reason for any loss. `hidden`
+  lists all the other layers.
+
+**Also proved.** The check turns down a plan only if it breaks one of those rules, or has an empty or
+unsorted output. A design with two layers of the same id is rejected. The command saves nothing
+unless the planner returned a plan.
+
+**Where the proofs stop.** They begin once the JSON has been read, and end before it's written. They
+say nothing of crashes or time. What's visible, where it shows and how far an effect reaches are
+defined in [src/visibility.stet](src/visibility.stet) and [src/features.stet](src/features.stet), and
+it isn't proved that an art program would agree with those.
 
 **Only tested.**
-- Finding the visible layers, their areas and each effect's reach in the design's tree, and turning
-  a plan into the handoff. Thousands of random designs and their handoffs are painted and compared,
-  pixel by pixel.
-- That a design is only refused when no plan would pass the check, that no such plan keeps more
-  important layers when `is_best` is true, and that even when it's false no layer is lost for less
-  important ones. Small designs are compared with a search of every plan.
-- Reading the JSON, the wording of reasons, and that a crash never leaves half a handoff.
+- That a handoff looks the same as its design. Thousands of random designs go through JSON, and they
+  and their handoffs are painted and compared pixel by pixel, with the normal, multiply and screen
+  blends. No real art program or editor has been tried.
+- That the planner always finds a plan that passes, unless there's none and the design is refused.
+  Also that no plan keeps more important layers when `is_best` is true, and that even when it's false
+  no layer is lost for less important ones. Small designs are compared with a search of every plan,
+  whose judge reads the design's tree and shares no code with the program.
+- Reading and writing the JSON, the summary, the wording of reasons, and that a crash never leaves
+  half a handoff.
 
 ## How long it takes
 `slow/timing.py` fits scattered layers into a dozen, with `--blend multiply`. These are its times on

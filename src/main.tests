@@ -81,6 +81,13 @@ test "bad input exits with 2, and lost output with 3" with scenarios {
   })
 }
 
+test "a design that's piped in isn't overwritten" with scenarios {
+  with_tool(() => {
+    expect run_command("- --out in", input: small) == rejection("--out would overwrite the design")
+    expect read_file("in") == small
+  })
+}
+
 test "an id can't send commands to the terminal" with scenarios {
   with_tool(() => {
     result = run_command("-", input: small.replace("glow", `\u001b[2J`))

@@ -41,4 +41,4 @@
 - Spare layers keep renders apart from each other, starting from the top.
 - A render is named `render-N`, with `_` added while a visible layer has that id. If none of it
   shows on the canvas, its bounds are empty.
-- `--out` replaces its file, unless that's the design which the command line names.
+- `--out` replaces its file, unless that's the design that was read, or an exact copy of it.

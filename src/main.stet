@@ -40,13 +40,25 @@ data Failure { trouble: Trouble, lines: List<Text> }
 
 fn bad_input(message: Str) -> Failure { Failure { trouble: :bad_input, lines: [message] } }
 
+fn output_lost(error: io.Error) -> Failure {
+  Failure { trouble: :output_lost, lines: ["can't write the output: {error}"] }
+}
+
 fn read_design(options: Options) -> Design {
-  path = options.design.path()
-  if path is some(input) and options.out?.path() is some(out) and io.is_same_file(input, out) {
-    fail bad_input("--out would overwrite the design")
+  exported = io.reader_or_stdin(options.design.path()).read_all()
+
+  // This goes by the contents, since a pipe doesn't say which file they came from.
+  if options.out?.path() is some(out) {
+    is_design = has_contents(out, exported) catch e { fail output_lost(e) }
+    if is_design { fail bad_input("--out would overwrite the design") }
   }
 
-  design.parse(io.reader_or_stdin(path).read_all())
+  design.parse(exported)
+}
+
+fn has_contents(path: Path, contents: [u8]) -> Bool {
+  found = io.stat(path) else return false
+  found.kind is :file and found.size == contents.size and io.read(path) == contents
 }
 
 fn deliver(made: Handoff, out: cli.FileOrDash?) {
@@ -82,9 +94,7 @@ fn run(options: Options) {
 
   made = handoff.prepare(source.canvas, flat, target, fitted)
   proof promises.follow(source, flat, target, fitted.outputs, made)
-  deliver(made, options.out) catch e {
-    fail Failure { trouble: :output_lost, lines: ["can't write the output: {e}"] }
-  }
+  deliver(made, options.out) catch e { fail output_lost(e) }
 }
 
 fn main() -> u8 {

@@ -1,6 +1,8 @@
 import ./design { Node }
 import ./editor { LayerLimit }
-import ./sketch { blended, clipped, design_of, image, masked, opaque, ranked, required, text }
+import ./sketch {
+  blended, clipped, design_of, faded, group, image, masked, opaque, ranked, required, text,
+}
 
 fn outputs_of(layers: [Node], max_layers: LayerLimit) -> List<List<Int>> {
   fit(stack.flatten(design_of(layers)), Editor { max_layers }).outputs
@@ -55,4 +57,10 @@ test "a layer is kept from a blend by opaque layers that only hide it together" 
     [sky, left, opaque(image("right", 51, 100)), glow],
     2,
   ) fails Refusal.never_editable([0], _)
+}
+
+test "an opaque layer in a faded or masked group keeps that group's blend from what's behind" {
+  inset = group("inset", [opaque(image("map")), blended(:multiply, image("paper"))])
+  expect outputs_of([required(text("title")), each(faded(0.9, inset), masked(inset))], 12)
+    == [[0], [1, 2]]
 }

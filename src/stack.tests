@@ -79,3 +79,28 @@ test "in larger designs too, layers overlap and act on each other just where the
     }
   }
 }
+
+// A group's opacity and mask apply only after its layers have been painted.
+test "fading or masking a group doesn't change what the effects inside it act on" {
+  for seed in 0..2_000 {
+    behind = sketch.random_design(u64(2 * seed), 3).layers
+    inset = group("inset", sketch.random_design(u64(2 * seed + 1), 6).layers)
+    plain = flatten(design_of(behind + [inset]))
+    for changed in [faded(0.5, inset), masked(inset), masked(group("outer", [inset]))] {
+      expect acting_pairs(flatten(design_of(behind + [changed]))) == acting_pairs(plain)
+    }
+  }
+}
+
+fn acting_pairs(stack: Stack) -> List<(Int, Int)> {
+  var pairs = List<(Int, Int)>()
+  for upper in 0..stack.layers.size {
+    for lower in 0..upper {
+      if stack.effects.any(effect => stack.acts_on(effect, upper, lower)) {
+        pairs.push((upper, lower))
+      }
+    }
+  }
+
+  pairs
+}

@@ -26,7 +26,8 @@
   Bounds that only touch don't overlap. A base that's a group counts as the rectangle around its
   layers.
 - Opaque layers, alone or side by side, keep an effect from what they hide. One doesn't count if it
-  or a group around it has an opacity, a mask or a blend, or is clipped.
+  or a group around it has a blend, is clipped, or has an opacity or a mask that the effect isn't
+  under too.
 - Layers that overlap inside a group with an opacity or a mask are fused. The group's other layers
   stay apart, and each takes on its opacity or mask.
 - A group with a blend other than `normal` or `pass_through` is fused whole. So is a layer with such

@@ -77,7 +77,10 @@ pub spec fn is_in(feature: Feature, node: Node, site: Site, is_in_clipping: Bool
   around = site.around.within(node)
   if node.kind is not :group {
     is_solid = node.opaque
-      and not (around.opacity < 1.0 or around.is_masked or around.is_clipped or around.is_blended)
+      and not (node.opacity < 1.0
+        or node.mask is not none
+        or around.is_clipped
+        or around.is_blended)
     return (is_solid and feature == :solid(site.start))
       or (node.kind is :adjustment
         and is_effect(feature, :adjust, site.floor, site.start, site.start + 1))

@@ -120,10 +120,12 @@ fn Leaf.is_in(self, node: Node) -> Bool { @path.any(step => step.node.id == node
 
 fn Leaf.is_in_or_on(self, base: Node) -> Bool { @path.any(step => step.base.id == base.id) }
 
-fn Leaf.is_solid(self) -> Bool {
+fn Leaf.is_solid_under(self, upper: Leaf) -> Bool {
   @node.opaque
     and not @path.any(
-      step => is_faded(step.node) or step.node.clipped or mixing_blend(step.node) is not none
+      step => (is_faded(step.node) and not upper.is_in(step.node))
+        or step.node.clipped
+        or mixing_blend(step.node) is not none
     )
 }
 
@@ -135,7 +137,9 @@ fn Judge.find_all(self, is_wanted: fn(Leaf) -> Bool) -> List<Int> {
 fn Judge.lies_on(self, upper: Int, lower: Int, members: [Int]) -> Bool {
   lower < members[0] and @leaves[upper].pixels.any(pixel => {
     @leaves[lower].pixels.has(pixel)
-      and not @leaves[lower + 1..members[0]].any(leaf => leaf.is_solid() and leaf.pixels.has(pixel))
+      and not @leaves[lower + 1..members[0]].any(
+        leaf => leaf.is_solid_under(@leaves[upper]) and leaf.pixels.has(pixel)
+      )
   })
 }
 

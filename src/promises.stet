@@ -96,11 +96,14 @@ spec fn is_only_with(made: Handoff, visible: [Layer], position: Int, start: Int,
   }
 }
 
-// An opaque layer between these two covers the pixel.
+// An opaque layer between these two covers the pixel, and no group fades it but not the upper one.
 spec fn is_shielded(source: Design, lower: Int, upper: Int, x: Int, y: Int) -> Bool {
   any solid in lower + 1..upper {
     features.is_in_design(:solid(solid), source)
       and shows(visibility.visible_layers(source), solid, x, y)
+      and every start: Int, end: Int {
+        not (start <= solid < end <= upper and features.is_in_design(:fade(start, end), source))
+      }
   }
 }
 

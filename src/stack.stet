@@ -35,7 +35,7 @@ pub data Stack {
   layers: List<Layer> = [],
   effects: List<Effect> = [],
   fades: List<Fade> = [],
-  solids: List<Size> = [],  // These layers completely hide what's beneath their areas.
+  solids: List<Size> = [],  // These hide what's beneath their areas, until a group fades them.
   hidden: List<Text> = [],
 }
 
@@ -66,10 +66,15 @@ pub spec fn Stack.share_a_pixel(self, first: Int, second: Int) -> Bool {
 // At some pixel, the effect's upper layer is over the lower one, with nothing solid in between.
 pub spec fn Stack.blends_into(self, effect: Effect, upper: Int, lower: Int) -> Bool {
   effect.floor <= lower < effect.start <= upper < effect.end and any x: Int, y: Int {
-    @shows(upper, x, y)
-      and @shows(lower, x, y)
-      and every solid in @solids { not (lower < solid < effect.start and @shows(solid, x, y)) }
+    @shows(upper, x, y) and @shows(lower, x, y) and every solid in @solids {
+      not (@separates(solid, lower, effect.start) and @shows(solid, x, y))
+    }
   }
+}
+
+// Whether a solid layer is between these two, and is still solid when the upper one is painted.
+fn Stack.separates(self, solid: Int, lower: Int, upper: Int) -> Bool {
+  lower < solid < upper and not @fades.any(fade => fade.start <= solid < fade.end <= upper)
 }
 
 pub fn Stack.overlap(self, first: Int, second: Int) -> Bool {
@@ -92,21 +97,20 @@ pub fn Stack.acts_on(self, effect: Effect, upper: Int, lower: Int) -> Bool {
 fn Stack.hides(self, part: Area, lower: Int, upper: Int) -> Bool {
   claim result == every x: Int, y: Int {
     not part.has_pixel(x, y)
-      or any solid in @solids { lower < solid < upper and @shows(solid, x, y) }
+      or any solid in @solids { @separates(solid, lower, upper) and @shows(solid, x, y) }
   }
 
   var covers = List<Area>()
   for at, solid in @solids {
     invariant every x: Int, y: Int {
       part.shows_through(covers, x, y)
-        == (part.has_pixel(x, y)
-          and every done in @solids[..at] { not (lower < done < upper and @shows(done, x, y)) })
+        == (part.has_pixel(x, y) and every done in @solids[..at] {
+          not (@separates(done, lower, upper) and @shows(done, x, y))
+        })
     }
 
-    if not (lower < solid < upper) { continue }
-
     cover = @layers[solid].area
-    if not cover.overlaps(part) { continue }
+    if not (cover.overlaps(part) and @separates(solid, lower, upper)) { continue }
     if cover.covers(part) { return true }
     covers.push(cover)
   }
@@ -290,7 +294,7 @@ fn Stack.add_layer(edit self, node: Node, setting: Setting) {
   })
 
   shows_through =
-    setting.opacity < 1.0 or setting.is_masked or setting.is_clipped or setting.is_blended
+    node.opacity < 1.0 or node.mask is not none or setting.is_clipped or setting.is_blended
   if node.opaque and not shows_through { @solids.push(position) }
   if node.kind is :adjustment { @add_effect(node, :adjust, setting.floor, position) }
 }

@@ -55,3 +55,15 @@ test "a caught layer is traced to the effect that caught it" {
     == `it's caught between "sky" and "face", which are fused: `
       + `"tint" blends into "face" by hue, which the editor lacks`
 }
+
+test "a caught layer isn't blamed on an effect that has nothing to do with it" {
+  reason = obstacle([
+    image("sky"),
+    title(),
+    image("banner", 40, 80),
+    clipped(image("scratches", 60, 80)),
+    blended(:screen, image("glow", 70, 90)),
+  ]) else ""
+
+  expect reason.contains(`"glow" blends into`) and not reason.contains("scratches")
+}

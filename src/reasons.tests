@@ -67,3 +67,39 @@ test "a caught layer isn't blamed on an effect that has nothing to do with it" {
 
   expect reason.contains(`"glow" blends into`) and not reason.contains("scratches")
 }
+
+fn is_blamed(owner: Str, reason: Str) -> Bool {
+  name = json.quote(owner)
+  ["{name} is ", "{name} adjusts", "{name} blends", "mask of {name}"].any(
+    words => reason.contains(words)
+  )
+}
+
+test "what a reason blames would fuse the layer even with no other effect in the design" {
+  var caught = 0
+  for seed in 0..10_000 {
+    source = stack.flatten(sketch.random_design(u64(seed), 10))
+    target = Editor { max_layers: 12, blends: if seed % 2 == 0 { [] } else { [:multiply] } }
+    bonds = fusion.fuse(source, target).bonds
+    why = Reasons { stack: source, editor: target, bonds }
+    for layer, bond in bonds {
+      if bond is none { continue }
+
+      reason = why.for_loss(layer)
+      blamed = Stack {
+        ..source,
+        effects: source.effects.filter(effect => is_blamed(effect.owner, reason)),
+        fades: source.fades.filter(fade => is_blamed(fade.owner, reason)),
+        solids: [],  // Taking a fade away mustn't give its layers more to hide.
+      }
+
+      if fusion.fuse(blamed, Editor { max_layers: 12 }).units.any(unit => unit.layers == [layer]) {
+        panic("seed {seed}: {source.layers[layer].id} isn't fused just because {reason}")
+      }
+
+      if reason.contains("caught") { caught += 1 }
+    }
+  }
+
+  expect caught > 1_000
+}

@@ -9,7 +9,7 @@ pub type Bond =
   | effect(Effect, lower: Int)
   | blended_together(Effect)
   | faded_together(Fade, upper: Int, lower: Int)
-  | caught_between(upper: Int, lower: Int)
+  | caught_between(upper: Int, lower: Int, causes: List<Bond>)
 
 // Layers that every plan keeps together.
 pub data Unit {
@@ -26,7 +26,10 @@ pub data Fusion {
   bonds: List<Bond?>,  // For each layer, the first reason that was found to fuse it.
 }
 
-data Joins { sets: UnionFind, bonds: List<Bond?> }
+// A bond, followed from one of the two layers that it joined to the other.
+data Link { from: Int, to: Int, bond: Bond }
+
+data Joins { sets: UnionFind, bonds: List<Bond?>, links: List<Link> = [] }
 
 // `direct` has just enough of the overlaps to imply the rest, which keeps the search quick.
 data Order { direct: List<List<Int>> = [], all_beneath: List<BitSet> = [] }
@@ -90,8 +93,9 @@ fn stacking_order(stack: Stack) -> Order {
 fn Joins.join(edit self, first: Int, second: Int, bond: fn() -> Bond) {
   if not @sets.union(first, second) { return }
 
-  for layer in [first, second] {
-    if @bonds[layer] is none { @bonds[layer] = bond() }
+  for (from, to) in [(first, second), (second, first)] {
+    @links.push(Link { from, to, bond: bond() })
+    if @bonds[from] is none { @bonds[from] = bond() }
   }
 }
 
@@ -133,15 +137,32 @@ fn Joins.close(self, order: Order) -> graph.Components {
 fn Joins.note_caught(edit self, unit: [Int], order: Order) {
   if unit.size == 1 { return }
 
-  bonded = unit.filter(layer => @bonds[layer] is not none)
   for layer in unit {
     if @bonds[layer] is not none { continue }
 
-    upper = bonded.first_where(other => order.all_beneath[other].has(layer))
-      else panic("a cycle can only go up through a bond")
-    lower = bonded.last_where(other => order.all_beneath[layer].has(other))
-      else panic("a cycle can only go up through a bond")
-    @bonds[layer] = :caught_between(upper, lower)
+    chain = @chain_around(layer, order)
+    causes = chain.map(step => step.bond)
+    @bonds[layer] = :caught_between(chain[chain.size - 1].to, chain[0].from, causes)
+  }
+}
+
+// Returns the fewest links that lead from beneath a caught layer to above it. Each starts at or
+// beneath the end of the one before.
+fn Joins.chain_around(self, layer: Int, order: Order) -> List<Link> {
+  var chains = Deque<List<Link>>(), reached = copy order.all_beneath[layer]
+  chains.push_back([])
+  loop {
+    chain = chains.pop_front() else panic("a cycle can only go up through a bond")
+    end = chain.last()?.to else layer
+    for next in @links {
+      follows = next.from == end or order.all_beneath[end].has(next.from)
+      if not follows or not reached.add(next.to) { continue }
+
+      longer = (copy chain) + [next]
+      if order.all_beneath[next.to].has(layer) { return longer }
+      reached.add_all(order.all_beneath[next.to])
+      chains.push_back(longer)
+    }
   }
 }
 

@@ -30,7 +30,7 @@ test "a layer that can't get out from between fused layers joins them" {
   ])
 
   expect fusion.units.size == 1
-  expect fusion.bonds[1] == :caught_between(upper: 2, lower: 0)
+  expect fusion.bonds[1] is some(:caught_between(3, 0, [:effect(Effect { owner: "glow", .. }, 0)]))
 }
 
 test "an isolated group or a solid layer keeps an effect from the background" {

@@ -56,16 +56,12 @@ fn Reasons.for_bond(self, bond: Bond) -> Text {
     :faded_together(fade, upper, lower) => {
       "{@name(upper)} overlaps {@name(lower)} under the opacity or mask of {json.quote(fade.owner)}"
     }
-    :caught_between(upper, lower) => {
-      "it's caught between {@name(lower)} and {@name(upper)}, which are fused: {@for_bond(@cause(upper))}"
+    :caught_between(upper, lower, causes) => {
+      var clauses = causes.map(cause => @for_bond(cause))
+      clauses.dedup()
+      "it's caught between {@name(lower)} and {@name(upper)}, which are fused: {clauses.join(", and ")}"
     }
   }
-}
-
-// The layer above a caught one may itself be caught. This finds what the artist can change.
-fn Reasons.cause(self, layer: Int) -> Bond {
-  bond = @bonds[layer] else panic("a layer is only caught under one that has a bond")
-  if bond is :caught_between(upper, _) { @cause(upper) } else { bond }
 }
 
 fn Reasons.for_effect(self, effect: Effect, lower: Int) -> Text {

@@ -52,8 +52,19 @@ test "a caught layer is traced to the effect that caught it" {
     image("face", 40, 80),
     blended(:hue, image("tint", 70, 90)),
   ])
-    == `it's caught between "sky" and "face", which are fused: `
-      + `"tint" blends into "face" by hue, which the editor lacks`
+    == `it's caught between "sky" and "tint", which are fused: `
+      + `"tint" blends into "sky" by hue, which the editor lacks`
+}
+
+test "if it takes two effects to catch a layer, both are named" {
+  expect obstacle([
+    blended(:screen, group("stars", [image("left", 0, 10), image("right", 90, 100)])),
+    title(),
+    image("face", 40, 70),
+    blended(:hue, image("tint", 60, 100)),
+  ])
+    == `it's caught between "left" and "tint", which are fused: "stars" is blended as one picture, `
+      + `and "tint" blends into "right" by hue, which the editor lacks`
 }
 
 test "a caught layer isn't blamed on an effect that has nothing to do with it" {
@@ -77,7 +88,7 @@ fn is_blamed(owner: Str, reason: Str) -> Bool {
 
 test "what a reason blames would fuse the layer even with no other effect in the design" {
   var caught = 0
-  for seed in 0..10_000 {
+  for seed in 0..35_000 {
     source = stack.flatten(sketch.random_design(u64(seed), 10))
     target = Editor { max_layers: 12, blends: if seed % 2 == 0 { [] } else { [:multiply] } }
     bonds = fusion.fuse(source, target).bonds

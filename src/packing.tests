@@ -98,3 +98,33 @@ test "many blends don't take exponential work" {
   expect packer.pack([1]) is none
   expect packer.visits < 100 * units.size
 }
+
+// Units 1 and 4 are titles, each between a plate and a trim. A tape that blends into one's plate
+// and the other's trim can only be fused with both if no tape that runs the other way is.
+fn titles() -> List<Unit> { units_of([[], [0], [1], [], [3], [4]]) }
+
+fn add_blend(edit units: List<Unit>, backdrop: [Int]) {
+  units.push(Unit { layers: [units.size], beneath: backdrop, backdrop })
+}
+
+fn add_crossed_tapes(edit units: List<Unit>) {
+  add_blend(edit units, [0, 5])
+  add_blend(edit units, [2, 3])
+}
+
+// This blend can always be fused with its backdrop, since the card can move up.
+fn add_blend_on_new_card(edit units: List<Unit>, trim: Int) {
+  card = units.size
+  units.push(Unit { layers: [card], beneath: [] })
+  add_blend(edit units, [trim, card])
+}
+
+test "harmless blends don't multiply the work on those that are at odds" {
+  var units = titles()
+  for _ in 0..14 { add_blend_on_new_card(edit units, trim: 2) }
+  for _ in 0..9 { add_crossed_tapes(edit units) }
+
+  var packer = Packer { units, limit: 12 }
+  expect packer.pack([1, 4]) is none
+  expect packer.visits < 1_000 * units.size
+}

@@ -128,3 +128,25 @@ test "harmless blends don't multiply the work on those that are at odds" {
   expect packer.pack([1, 4]) is none
   expect packer.visits < 1_000 * units.size
 }
+
+test "wherever the harmless blends come, and whatever the limit, the work stays polynomial" {
+  for seed in 0..200 {
+    var rng = random.new(seed), units = titles(), crossings = 1
+    for _ in 0..rng.below(30) {
+      if rng.chance(0.3) {
+        add_crossed_tapes(edit units)
+        crossings += 1
+      } else {
+        add_blend_on_new_card(edit units, trim: if rng.chance(0.5) { 2 } else { 5 })
+      }
+    }
+
+    add_crossed_tapes(edit units)
+
+    // It takes the titles, three fused layers, and one tape of each crossing.
+    limit = 5 + rng.below(12)
+    var packer = Packer { units, limit }
+    expect (packer.pack([1, 4]) is not none) == (5 + crossings <= limit)
+    expect packer.visits < units.size.pow(3)
+  }
+}

@@ -83,8 +83,7 @@ fn Packer.settle_blends(edit self, take roles: List<Role>) -> Packing? {
   stranded = find_stranded(@units, loose.slots)
   if stranded.is_empty() { return loose }
 
-  all_tied = roles.map(role => if role is :fused { Role.fused_with_backdrop } else { role })
-  if @arrange(all_tied) is some(packing) { return packing }
+  if @arrange(tied_up_to(roles, roles.size - 1)) is some(packing) { return packing }
 
   forced =
     stranded.filter(unit => @arrange(with_role(copy roles, unit, :fused_with_backdrop)) is none)
@@ -93,8 +92,23 @@ fn Packer.settle_blends(edit self, take roles: List<Role>) -> Packing? {
     return @settle_blends(roles)
   }
 
-  @settle_blends(with_role(copy roles, stranded[0], :fused_with_backdrop))
-    else @settle_blends(with_role(copy roles, stranded[0], :apart))
+  guessed = @first_at_odds(roles)
+  @settle_blends(with_role(copy roles, guessed, :fused_with_backdrop))
+    else @settle_blends(with_role(copy roles, guessed, :apart))
+}
+
+// Returns the first blend that can't be fused with its backdrop if all those before it are. There
+// has to be one. Guessing at a harmless blend would double the work and settle nothing.
+fn Packer.first_at_odds(edit self, roles: [Role]) -> Int {
+  List
+    .filled_by(roles.size, unit => unit)
+    .partition_point(last => @arrange(tied_up_to(roles, last)) is not none)
+}
+
+fn tied_up_to(roles: [Role], last: Int) -> List<Role> {
+  List.filled_by(roles.size, unit => {
+    if unit <= last and roles[unit] is :fused { Role.fused_with_backdrop } else { roles[unit] }
+  })
 }
 
 fn with_role(take roles: List<Role>, unit: Int, role: Role) -> List<Role> {

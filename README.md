@@ -32,7 +32,7 @@ It's JSON with a `canvas` (`width`, `height`) and its `layers`, **from the botto
 | `visible` | `true` | Hiding a layer or group also hides what's in it or clipped to it. |
 | `opacity` | `1` | From 0 to 1. |
 | `blend` | `normal` | A usual mode such as `multiply` or `soft_light` (`--help` lists them, with `-` for `_`). A group's default is `pass_through`. With any other, or with clipping, its layers act only on each other. |
-| `mask` | none | `{}`, or `{"bounds": …}` if it hides all that's outside those. |
+| `mask` | none | `{}`, or `{"bounds": …}` if it hides all that's outside those. Over a blur, they have to hold all that it reads too. |
 | `clipped` | `false` | It shows only on the nearest unclipped layer or group beneath it in the same list. |
 | `opaque` | `false` | It fills its bounds completely, so a blend above it needn't be fused with what it hides. |
 | `priority` | `0` | A whole number from 0 up. A higher one outranks any number of lower ones. |
@@ -87,8 +87,10 @@ it isn't proved that an art program would agree with those.
   Also that no plan keeps more important layers when `is_best` is true, and that even when it's false
   no layer is lost for less important ones. Small designs are compared with a search of every plan,
   whose judge reads the design's tree and shares no code with the program.
-- Reading and writing the JSON, the summary, the wording of reasons, and that a crash never leaves
-  half a handoff.
+- That a reason is true. In random designs, the effects that it blames have to fuse the layer even
+  with all the others taken away.
+- Reading and writing the JSON, the summary, that `--out` never overwrites the design, and that a
+  crash never leaves half a handoff.
 
 ## How long it takes
 `slow/timing.py` fits scattered layers into a dozen, with `--blend multiply`. These are its times on
@@ -101,4 +103,5 @@ one machine, and not limits.
 | 10,000 | none | 9 | 8 s | 17 s |
 | 10,000 | 1% | 9 | 57 s | several minutes |
 
-Hundreds of layers with `--blend` modes, under a limit near 100, can take minutes too.
+Hundreds of layers with `--blend` modes, under a limit near 100, can take minutes too. Working out
+the limit that a refused design needs can also be slow: it took 15 s for 800 layers, 60% of them blends.

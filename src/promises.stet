@@ -96,7 +96,7 @@ spec fn is_only_with(made: Handoff, visible: [Layer], position: Int, start: Int,
   }
 }
 
-// An opaque layer between these two covers the pixel, and no group fades it but not the upper one.
+// An opaque layer between these two covers the pixel, and any group that fades it holds the upper.
 spec fn is_shielded(source: Design, lower: Int, upper: Int, x: Int, y: Int) -> Bool {
   any solid in lower + 1..upper {
     features.is_in_design(:solid(solid), source)

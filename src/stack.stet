@@ -67,7 +67,8 @@ pub spec fn Stack.share_a_pixel(self, first: Int, second: Int) -> Bool {
 pub spec fn Stack.blends_into(self, effect: Effect, upper: Int, lower: Int) -> Bool {
   effect.floor <= lower < effect.start <= upper < effect.end and any x: Int, y: Int {
     @shows(upper, x, y) and @shows(lower, x, y) and every solid in @solids {
-      not (@separates(solid, lower, effect.start) and @shows(solid, x, y))
+      not (lower < solid < effect.start and @shows(solid, x, y))
+        or any fade in @fades { fade.start <= solid < fade.end <= effect.start }
     }
   }
 }

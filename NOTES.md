@@ -1,26 +1,7 @@
 # Notes
 
 ## Open questions about the spec
-- **When can't a design meet the limit?** Any design fits if all of it is fused into one picture.
-  So a layer can be marked `required`, and a design is refused when no plan within the limit keeps
-  its required layers editable. A design that requires nothing is never refused.
-- **Is a priority a rank or a weight?** It's taken as a rank: no number of lesser layers is worth
-  one more important layer.
-- **Which export, and which editor?** The spec names neither, so both formats are this program's own
-  JSON. A "plain" layer has bounds and an opacity, and no mask, clipping, group or blend.
-- **Is a layer visible if it paints nothing,** being off the canvas, masked away or fully
-  transparent? It's taken as visible, and is placed like any other, so that nothing is dropped. So
-  an adjustment with an opacity of 0 is still fused with all that's beneath it.
-- **Can an adjustment read from outside its mask,** as a blur does? It's taken not to, so text just
-  beside a masked blur stays editable, and its smear is missing from the handoff, against rule 5. The
-  alternative fuses all that's within a masked adjustment's bounds, even for a change of color.
-- **Does a layer that's clipped to a group show in the gaps between that group's layers?** It's taken
-  to cover the whole rectangle around them. That never spoils the picture, but a layer in a gap can't
-  move past it, which can cost a layer or refuse a design. The alternative is to track each piece.
-- **Should a required layer that's hidden be an error?** It's left out like any hidden layer, and
-  only the handoff's `hidden` says so.
-- **Should a huge design get a quick answer or an exact one?** It gets an exact one, which can take
-  minutes at the sizes in README.md. Giving up sooner would break rules 4 and 6.
+None.
 
 ## Rules that must always hold
 1. Every layer that I can see in my design is in exactly one output layer, and no hidden one is.
@@ -31,8 +12,24 @@
 5. The new layers, stacked up, look the same as my design.
 6. A layer never loses its editability for the sake of less important ones, and I'm told of every
    layer that loses it.
+7. A rescue's advice is true. The revised design keeps every wanted layer editable, and differs from
+   mine only by the printed changes and the required marks.
+8. No change is needless or harsher than needed, and a rescue is refused only if no set of its
+   changes works.
+9. A rescue never overwrites my design, and never writes a handoff.
 
 ## Other rules that a user would notice
+- A design is refused only for its `required` layers. One that requires nothing always fits, if need
+  be as one picture.
+- A priority is a rank: no number of lesser layers is worth one more important layer.
+- Both formats are this program's own JSON. A "plain" layer has bounds and an opacity, and no mask,
+  clipping, group or blend.
+- A layer that paints nothing, being off the canvas, masked away or fully transparent, is still
+  placed like any other. So an adjustment with an opacity of 0 is fused with all that's beneath it.
+- An adjustment reads nothing outside its mask, so a blur's mask bounds have to hold all that it reads.
+- A layer that's clipped to a group covers the whole rectangle around that group's layers, gaps too.
+- A required layer that's hidden is left out without error, and only the handoff's `hidden` says so.
+- A huge design gets the exact answer, however long that takes. So does its rescue.
 - Layers overlap if their bounds share a pixel on the canvas, within their masks and clipping bases.
   Bounds that only touch don't overlap.
 - Opaque layers, alone or side by side, keep an effect from what they hide. One doesn't count if it
@@ -55,4 +52,11 @@
 - Spare layers keep renders apart from each other, starting from the top.
 - A render is named `render-N`, with `_` added while a visible layer has that id. If none of it
   shows on the canvas, its bounds are empty.
-- `--out` replaces its file, unless that's the design that was read, or an exact copy of it.
+- `--out` and `--revised` replace their file, unless that's the design that was read, or an exact
+  copy of it.
+- In a rescue, what's visible, a finish or the lowest in its list goes by the design as it was given.
+  A group with no visible contents is a finish, so nothing is lowered beneath it.
+- If several sets of changes qualify, a rescue is gentlest to the id that stands first in the design,
+  then to the next, and so on.
+- The limit that a refused rescue names is the least at which any set of changes works.
+- A revised design has each field as it was written, but for those that changed. It's indented anew.

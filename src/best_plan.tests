@@ -80,6 +80,12 @@ test "no plan keeps more important layers, and a design is only refused if it ha
   })
 }
 
+test "the quick answer to whether a design fits is the judge's" {
+  for_each_case(1_000, (flat, rules, target) => {
+    expect plan.can_fit(flat, target) == is_possible(rules, target, target.max_layers)
+  })
+}
+
 test "a refusal is right about what limit would do" {
   for_each_case(1_000, (flat, rules, target) => {
     _ = plan.fit(flat, target) catch refusal {

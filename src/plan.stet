@@ -24,7 +24,11 @@ pub fn fit(stack: Stack, editor: Editor, effort: Int = default_effort) -> Plan {
 
   forced = fusion.fuse(stack, editor)
   units = forced.units
-  required = find_required(stack, forced, editor.max_layers)
+  required = find_required(stack, forced)
+  if packing.pack(units, required, editor.max_layers) is none {
+    fail Refusal.over_limit(packing.fewest_layers(units, required))
+  }
+
   choice =
     selection.choose(units, required, find_candidates(stack, units), editor.max_layers, effort)
   outputs = use_spare_layers(units, choice.apart, editor.max_layers).outputs(units)
@@ -33,8 +37,15 @@ pub fn fit(stack: Stack, editor: Editor, effort: Int = default_effort) -> Plan {
   Plan { outputs, bonds: forced.bonds, is_best: choice.is_best }
 }
 
-// Returns the required layers' units, or fails if they can't all stay editable within the limit.
-fn find_required(stack: Stack, forced: Fusion, limit: Int) -> List<Int> {
+// Whether `fit` would succeed. This is much quicker, since it doesn't choose what else to keep.
+pub fn can_fit(stack: Stack, editor: Editor) -> Bool {
+  forced = fusion.fuse(stack, editor)
+  required = find_required(stack, forced) catch _ { return false }
+  packing.pack(forced.units, required, editor.max_layers) is not none
+}
+
+// Returns the required layers' units, or fails if no limit would keep them all editable.
+fn find_required(stack: Stack, forced: Fusion) -> List<Int> {
   var required = List<Int>(), lost = List<Int>()
   for index, unit in forced.units {
     for layer in unit.layers {
@@ -44,10 +55,6 @@ fn find_required(stack: Stack, forced: Fusion, limit: Int) -> List<Int> {
   }
 
   if not lost.is_empty() { fail Refusal.never_editable(lost.sorted(), forced.bonds) }
-  if packing.pack(forced.units, required, limit) is none {
-    fail Refusal.over_limit(packing.fewest_layers(forced.units, required))
-  }
-
   required
 }
 

@@ -5,13 +5,23 @@ import ./fusion { Bond }
 import ./plan { Refusal }
 import ./stack { Effect, Layer, Stack }
 
-pub data Reasons { stack: read Stack, editor: read Editor, bonds: [Bond?] }
+pub data Reasons {
+  stack: read Stack,
+  editor: read Editor,
+  bonds: [Bond?],
+  blames_opacity: Bool = true,  // This is false once a rescue has set all that matter to full.
+}
 
 // Returns the lines of the message.
-pub fn for_refusal(refusal: Refusal, stack: Stack, editor: Editor) -> List<Text> {
+pub fn for_refusal(
+  refusal: Refusal,
+  stack: Stack,
+  editor: Editor,
+  blames_opacity: Bool = true,
+) -> List<Text> {
   match refusal {
     :never_editable(layers, bonds) => {
-      reasons = Reasons { stack, editor, bonds }
+      reasons = Reasons { stack, editor, bonds, blames_opacity }
       layers.map(
         layer => "{reasons.name(layer)} is required to stay editable, but {reasons.for_loss(layer)}"
       )
@@ -54,7 +64,8 @@ fn Reasons.for_bond(self, bond: Bond) -> Text {
     :effect(effect, lower) => @for_effect(effect, lower)
     :blended_together(effect) => "{json.quote(effect.owner)} is blended as one picture"
     :faded_together(fade, upper, lower) => {
-      "{@name(upper)} overlaps {@name(lower)} under the opacity or mask of {json.quote(fade.owner)}"
+      cause = if @blames_opacity { "opacity or mask" } else { "mask" }
+      "{@name(upper)} overlaps {@name(lower)} under the {cause} of {json.quote(fade.owner)}"
     }
     :caught_between(upper, lower, causes) => {
       var clauses = causes.map(cause => @for_bond(cause))

@@ -58,5 +58,6 @@ None.
   A group with no visible contents is a finish, so nothing is lowered beneath it.
 - If several sets of changes qualify, a rescue is gentlest to the id that stands first in the design,
   then to the next, and so on.
+- In a printed change, every control character or direction mark in an id is a JSON escape.
 - The limit that a refused rescue names is the least at which any set of changes works.
 - A revised design has each field as it was written, but for those that changed. It's indented anew.

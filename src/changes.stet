@@ -11,13 +11,27 @@ pub data Change { id: Text, remedy: Remedy }
 pub type Ladder = List<Change> where not it.is_empty()
 
 pub fn Change.describe(self) -> Text {
-  name = json.quote(@id)
+  name = quote(@id)
   match @remedy {
-    :lower(sibling) => "lower {name} beneath {json.quote(sibling)}"
+    :lower(sibling) => "lower {name} beneath {quote(sibling)}"
     :hide => "hide {name}"
     :normal_blend => "set {name} to normal blend"
     :full_opacity => "set {name} to full opacity"
   }
+}
+
+// JSON needn't escape every character that a terminal acts on, but it may.
+fn quote(id: Str) -> Text {
+  var quoted = ""
+  for char in json.quote(id).chars {
+    if char.is_unsafe_to_print() and Int(char) <= 0xffff {
+      quoted.add("\\u{Int(char).hex(4)}")
+    } else {
+      quoted.push_char(char)
+    }
+  }
+
+  quoted
 }
 
 // Returns all that may be changed, in the order that the ids stand in the design.

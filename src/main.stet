@@ -1,4 +1,5 @@
 // layerfit DESIGN [--max-layers N] [--blend MODE]... [--out FILE]
+// layerfit DESIGN [--max-layers N] [--blend MODE]... --rescue ID...
 import cli
 import io
 import json
@@ -11,6 +12,7 @@ import ./handoff { Handoff }
 import ./plan
 import ./promises
 import ./reasons
+import ./rescue { Advice }
 import ./stack
 import ./summary
 
@@ -21,13 +23,17 @@ data Options {
   blends: List<Blend>,          // a blend that the editor has besides normal
   // save the handoff here as JSON, or with - print it in place of the summary
   out: cli.FileOrDash?,
+  rescued: List<Text>,  // say what to change so that this layer stays editable
 }
+  where out is none or rescued.is_empty(),
+    "--out can't go with --rescue, since a handoff has to match the artwork: make the changes first"
 
 Options is cli.Cli {
   design as "DESIGN",
   max_layers as "-n --max-layers N",
   blends as "--blend MODE",
-  out as "-o --out FILE"
+  out as "-o --out FILE",
+  rescued as "--rescue ID"
 }
 
 table Trouble | exit_code: u8 {
@@ -39,6 +45,10 @@ table Trouble | exit_code: u8 {
 data Failure { trouble: Trouble, lines: List<Text> }
 
 fn bad_input(message: Str) -> Failure { Failure { trouble: :bad_input, lines: [message] } }
+
+fn refused(lines: [Text]) -> Failure {
+  Failure { trouble: :refused, lines: lines.map(line => "refused: {line}") }
+}
 
 fn output_lost(error: io.Error) -> Failure {
   Failure { trouble: :output_lost, lines: ["can't write the output: {error}"] }
@@ -70,6 +80,10 @@ fn deliver(made: Handoff, out: cli.FileOrDash?) {
   io.with_stdout(add => add(summary.describe(made)))
 }
 
+fn deliver_advice(advice: Advice, made: Handoff) {
+  io.with_stdout(add => add("{summary.list_changes(advice.changes)}\n{summary.describe(made)}"))
+}
+
 spec fn Options.asks_for(self, target: Editor) -> Bool {
   target.max_layers == @max_layers and target.blends == @blends
 }
@@ -85,16 +99,36 @@ fn run(options: Options) {
     }
   }
 
-  flat = stack.flatten(source)
   target = Editor { max_layers: options.max_layers, blends: options.blends }
+  if not options.rescued.is_empty() { return run_rescue(source, target, options) }
+
+  made = hand_off(source, target)
+  deliver(made, options.out) catch e { fail output_lost(e) }
+}
+
+fn hand_off(source: Design, target: Editor) -> Handoff {
+  flat = stack.flatten(source)
   fitted = plan.fit(flat, target) catch refusal {
-    lines = reasons.for_refusal(refusal, flat, target).map(line => "refused: {line}")
-    fail Failure { trouble: :refused, lines }
+    fail refused(reasons.for_refusal(refusal, flat, target))
   }
 
   made = handoff.prepare(source.canvas, flat, target, fitted)
   proof promises.follow(source, flat, target, fitted.outputs, made)
-  deliver(made, options.out) catch e { fail output_lost(e) }
+  made
+}
+
+fn run_rescue(source: Design, target: Editor, options: Options) {
+  advice = rescue.advise(source, options.rescued, target) catch e {
+    fail match e {
+      rescue.BadName(name) => bad_input("--rescue {json.quote(name.id)} {name.misnaming.message}")
+      rescue.Hopeless(hopeless) => refused(hopeless.reasons)
+    }
+  }
+
+  made = hand_off(advice.revised, target)
+  if not made.keeps_editable(advice.wanted) { panic("the advice loses a wanted layer") }
+
+  deliver_advice(advice, made) catch e { fail output_lost(e) }
 }
 
 fn main() -> u8 {

@@ -2,6 +2,8 @@
 import server/scenarios {
   CommandResult, check_all_or_nothing, check_concurrent, read_file, run_command, write_file,
 }
+import ./design { Bounds, Node }
+import ./sketch { adjustment, blended, clipped, faded, group, image, opaque, required, text }
 
 const small = """
   \{"canvas": \{"width": 100, "height": 10}, "layers": [
@@ -112,4 +114,177 @@ test "a damaged design is fitted, refused or rejected" (position: u16, new_byte:
   index = Int(position) % input.size
   if new_byte is some(byte) { input[index] = byte } else { input.truncate(index) }
   with_tool(() => { expect run_command("- -n 6", input: input).exit_code <= 2 })
+}
+
+fn placed(node: Node, priority: Size, x: i32, y: i32, width: u32, height: u32) -> Node {
+  Node { ..node, priority, bounds: Bounds { x, y, width, height } }
+}
+
+fn whole(id: Str, priority: Size = 0) -> Node { placed(image(id), priority, 0, 0, 1280, 720) }
+fn photo() -> Node { opaque(whole("photo", 3)) }
+fn face() -> Node { placed(image("face"), 9, 780, 90, 500, 630) }
+
+fn plate() -> Node {
+  placed(Node { ..image("plate"), kind: :shape }, 2, 30, 30, 800, 200)
+}
+
+fn title() -> Node { placed(text("title"), 10, 50, 50, 760, 160) }
+
+fn thumbnail(layers: [Node]) -> Text {
+  json.encode_deep(Design { canvas: design.Canvas { width: 1280, height: 720 }, layers }) catch _ {
+    panic("it isn't deep")
+  }
+}
+
+fn graded() -> Text {
+  thumbnail([
+    photo(),
+    face(),
+    group("words", [plate(), title()]),
+    placed(image("logo"), 5, 20, 620, 90, 90),
+    adjustment("grade"),
+    blended(:multiply, whole("vignette")),
+  ])
+}
+
+const graded_changes = "lower \"grade\" beneath \"words\"\nlower \"vignette\" beneath \"words\"\n"
+
+const graded_summary = """
+  Fitted 7 visible layers into 4, with 3 still editable.
+
+  Layers, from the top:
+  logo      editable image
+  title     editable text
+  plate     editable shape
+  render-1  render of photo, face, grade, vignette
+
+  Editability lost:
+  face      priority 9  fused: "grade" adjusts "face"
+  photo     priority 3  fused: "grade" adjusts "photo"
+  grade     priority 0  fused: "grade" adjusts "face"
+  vignette  priority 0  fused: "vignette" blends into "grade" by multiply, which the editor lacks
+
+  """
+
+test "a rescue prints its changes, and then the revised design's summary" with scenarios {
+  with_tool(() => {
+    expect run_command("- --rescue title", input: graded())
+      == CommandResult { stdout: "{graded_changes}\n{graded_summary}" }
+  })
+}
+
+test "a rescue lists its changes in the order of the design" with scenarios {
+  input = thumbnail([
+    photo(),
+    group("person", [face(), adjustment("curves")]),
+    faded(0.95, group("words", [plate(), title(), clipped(whole("gold"))])),
+    group("look", [adjustment("grade"), blended(:overlay, whole("grain"))]),
+  ])
+  stdout = """
+    hide "curves"
+    set "words" to full opacity
+    hide "gold"
+    lower "look" beneath "person"
+
+    Fitted 6 visible layers into 4, with 3 still editable.
+
+    Layers, from the top:
+    title     editable text
+    plate     editable shape
+    face      editable image
+    render-1  render of photo, grade, grain
+
+    Editability lost:
+    photo  priority 3  fused: "grade" adjusts "photo"
+    grade  priority 0  fused: "grade" adjusts "photo"
+    grain  priority 0  fused: "grain" blends into "grade" by overlay, which the editor lacks
+
+    """
+  with_tool(() => {
+    expect run_command("- --rescue title --rescue face", input) == CommandResult { stdout }
+  })
+}
+
+test "a rescue mends a design that's refused, and keeps a blend that the editor has"
+    with scenarios {
+  input = thumbnail([
+    photo(),
+    blended(:multiply, placed(text("stamp"), 6, 100, 400, 300, 200)),
+    blended(:overlay, required(title())),
+    blended(:screen, placed(image("glow"), 0, 600, 100, 400, 300)),
+  ])
+  stdout = """
+    set "title" to normal blend
+    lower "glow" beneath "title"
+
+    Fitted 4 visible layers into 3, with 2 still editable.
+
+    Layers, from the top:
+    title     editable text
+    stamp     editable text (multiply)
+    render-1  render of photo, glow
+
+    Editability lost:
+    photo  priority 3  fused: "glow" blends into "photo" by screen, which the editor lacks
+    glow   priority 0  fused: "glow" blends into "photo" by screen, which the editor lacks
+
+    """
+  with_tool(() => {
+    expect run_command("- --blend multiply", input).exit_code == 1
+    expect run_command("- --rescue stamp --blend multiply", input) == CommandResult { stdout }
+  })
+}
+
+test "a rescue may need no changes, and naming a layer twice is harmless" with scenarios {
+  input =
+    thumbnail([photo(), title(), blended(:screen, placed(image("glow"), 0, 900, 300, 200, 200))])
+  stdout = """
+    No changes needed.
+
+    Fitted 3 visible layers into 2, with 1 still editable.
+
+    Layers, from the top:
+    title     editable text
+    render-1  render of photo, glow
+
+    Editability lost:
+    photo  priority 3  fused: "glow" blends into "photo" by screen, which the editor lacks
+    glow   priority 0  fused: "glow" blends into "photo" by screen, which the editor lacks
+
+    """
+  with_tool(() => {
+    expect run_command("- --rescue title --rescue title", input) == CommandResult { stdout }
+  })
+}
+
+test "a rescue is refused if no changes meet the limit" with scenarios {
+  sticker = placed(image("sticker"), 1, 700, 100, 200, 200)
+  input = thumbnail([photo(), title(), sticker, adjustment("grade")])
+  with_tool(() => {
+    expect run_command("- --rescue title --max-layers 2", input) == CommandResult {
+      exit_code: 1,
+      stderr: "layerfit: refused: keeping \"title\" editable takes 3 layers, and the limit is 2\n",
+    }
+  })
+}
+
+test "a rescue is only for visible layers, and writes no handoff" with scenarios {
+  with_tool(() => {
+    expect run_command("- --rescue words", input: graded())
+      == rejection(`--rescue "words" is a group, so name the layers in it`)
+    expect run_command("in --rescue title --rescue draft")
+      == rejection(`--rescue "draft" is hidden`)
+    expect run_command("in --rescue x") == rejection(`--rescue "x" isn't in the design`)
+    expect run_command("in --rescue title --out {each("out", "-")}") == rejection(
+      "--out can't go with --rescue, since a handoff has to match the artwork: make the changes first (see --help)"
+    )
+    expect read_file("out") is none
+  })
+}
+
+test "an id in a change can't send commands to the terminal" with scenarios {
+  with_tool(() => {
+    input = small.replace("glow", `\u001b[2J\u009b\u202e`)
+    expect run_command("- --rescue sky", input).stdout.lines()[0] == `hide "\u001b[2J\u009b\u202e"`
+  })
 }

@@ -84,9 +84,10 @@ fn find_gentlest(take marked: Design, editor: Editor) -> List<Change> {
   var settled = List<Change>()
   for at, ladder in ladders {
     later = harshest[at + 1..]
-    if works(marked, settled + later, editor) { continue }
+    if works(marked, (copy settled) + later, editor) { continue }
 
-    gentlest = ladder.first_where(change => works(marked, settled + [change] + later, editor))
+    gentlest =
+      ladder.first_where(change => works(marked, (copy settled) + [change] + later, editor))
     settled.push(gentlest else panic("the harshest has already worked"))
   }
 

@@ -1,5 +1,6 @@
-// The handoff, for a person at a terminal.
+// The handoff and a rescue's changes, for a person at a terminal.
 import unicode
+import ./changes { Change }
 import ./handoff { Handoff, Outcome }
 
 pub fn describe(made: Handoff) -> Text {
@@ -13,6 +14,11 @@ pub fn describe(made: Handoff) -> Text {
   text
     + section("Layers, from the top", layer_rows(made))
     + section("Editability lost", loss_rows(made.editability))
+}
+
+pub fn list_changes(advised: [Change]) -> Text {
+  if advised.is_empty() { return "No changes needed.\n" }
+  advised.map(change => "{change.describe()}\n").join("")
 }
 
 fn section(title: Str, rows: [List<Text>]) -> Text {

@@ -1,5 +1,5 @@
 // layerfit DESIGN [--max-layers N] [--blend MODE]... [--out FILE]
-// layerfit DESIGN [--max-layers N] [--blend MODE]... --rescue ID...
+// layerfit DESIGN [--max-layers N] [--blend MODE]... --rescue ID... [--revised FILE]
 import cli
 import io
 import json
@@ -13,6 +13,7 @@ import ./plan
 import ./promises
 import ./reasons
 import ./rescue { Advice }
+import ./revision
 import ./stack
 import ./summary
 
@@ -24,16 +25,20 @@ data Options {
   // save the handoff here as JSON, or with - print it in place of the summary
   out: cli.FileOrDash?,
   rescued: List<Text>,  // say what to change so that this layer stays editable
+  // save the design here with the rescue's changes made, or with - print it in place of all else
+  revised: cli.FileOrDash?,
 }
   where out is none or rescued.is_empty(),
-    "--out can't go with --rescue, since a handoff has to match the artwork: make the changes first"
+    "--out can't go with --rescue, since a handoff has to match the artwork: make the changes first",
+    revised is none or not rescued.is_empty(), "--revised needs --rescue"
 
 Options is cli.Cli {
   design as "DESIGN",
   max_layers as "-n --max-layers N",
   blends as "--blend MODE",
   out as "-o --out FILE",
-  rescued as "--rescue ID"
+  rescued as "--rescue ID",
+  revised as "--revised FILE"
 }
 
 table Trouble | exit_code: u8 {
@@ -54,16 +59,21 @@ fn output_lost(error: io.Error) -> Failure {
   Failure { trouble: :output_lost, lines: ["can't write the output: {error}"] }
 }
 
-fn read_design(options: Options) -> Design {
-  exported = io.reader_or_stdin(options.design.path()).read_all()
+// The design, and the bytes that it was read from.
+data Export { bytes: List<u8>, source: Design }
 
-  // This goes by the contents, since a pipe doesn't say which file they came from.
-  if options.out?.path() is some(out) {
-    is_design = has_contents(out, exported) catch e { fail output_lost(e) }
-    if is_design { fail bad_input("--out would overwrite the design") }
-  }
+fn read_design(options: Options) -> Export {
+  bytes = io.reader_or_stdin(options.design.path()).read_all()
+  spare_design(bytes, "--out", options.out)
+  spare_design(bytes, "--revised", options.revised)
+  Export { source: design.parse(bytes), bytes }
+}
 
-  design.parse(exported)
+// This goes by the contents, since a pipe doesn't say which file they came from.
+fn spare_design(exported: [u8], option: Str, file: cli.FileOrDash?) {
+  path = file?.path() else return
+  is_design = has_contents(path, exported) catch e { fail output_lost(e) }
+  if is_design { fail bad_input("{option} would overwrite the design") }
 }
 
 fn has_contents(path: Path, contents: [u8]) -> Bool {
@@ -80,7 +90,12 @@ fn deliver(made: Handoff, out: cli.FileOrDash?) {
   io.with_stdout(add => add(summary.describe(made)))
 }
 
-fn deliver_advice(advice: Advice, made: Handoff) {
+fn deliver_advice(advice: Advice, revised: Str, made: Handoff, out: cli.FileOrDash?) {
+  if out is some(file) {
+    io.save_or_print(file.path(), add => add(revised))
+    if file.path() is none { return }
+  }
+
   io.with_stdout(add => add("{summary.list_changes(advice.changes)}\n{summary.describe(made)}"))
 }
 
@@ -89,7 +104,7 @@ spec fn Options.asks_for(self, target: Editor) -> Bool {
 }
 
 fn run(options: Options) {
-  source = read_design(options) catch e {
+  export = read_design(options) catch e {
     fail match e {
       Failure(failure) => failure
       io.Error(error) => bad_input("{error}")
@@ -100,9 +115,9 @@ fn run(options: Options) {
   }
 
   target = Editor { max_layers: options.max_layers, blends: options.blends }
-  if not options.rescued.is_empty() { return run_rescue(source, target, options) }
+  if not options.rescued.is_empty() { return run_rescue(export, target, options) }
 
-  made = hand_off(source, target)
+  made = hand_off(export.source, target)
   deliver(made, options.out) catch e { fail output_lost(e) }
 }
 
@@ -117,24 +132,27 @@ fn hand_off(source: Design, target: Editor) -> Handoff {
   made
 }
 
-fn run_rescue(source: Design, target: Editor, options: Options) {
-  advice = rescue.advise(source, options.rescued, target) catch e {
+fn run_rescue(export: Export, target: Editor, options: Options) {
+  advice = rescue.advise(export.source, options.rescued, target) catch e {
     fail match e {
       rescue.BadName(name) => bad_input("--rescue {json.quote(name.id)} {name.misnaming.message}")
       rescue.Hopeless(hopeless) => refused(hopeless.reasons)
     }
   }
 
-  made = hand_off(advice.revised, target)
+  // The summary comes from the very bytes that are saved, as a plain run's would.
+  revised = revision.to_json(export.bytes, export.source, advice.revised)
+  reread = design.parse(revised) catch _ { panic("the revised design can't be read") }
+  made = hand_off(reread, target)
   if not made.keeps_editable(advice.wanted) { panic("the advice loses a wanted layer") }
 
-  deliver_advice(advice, made) catch e { fail output_lost(e) }
+  deliver_advice(advice, revised, made, options.revised) catch e { fail output_lost(e) }
 }
 
 fn main() -> u8 {
   // Nothing is saved for a design that's refused.
   claim before deliver(_, _) { plan.fit returned _ }
-  claim never uses files except [files.read, deliver]
+  claim never uses files except [files.read, deliver, deliver_advice]
 
   // What's delivered keeps the rules, for the design that was read and the editor that was named.
   claim before deliver(made, _) {

@@ -288,3 +288,59 @@ test "an id in a change can't send commands to the terminal" with scenarios {
     expect run_command("- --rescue sky", input).stdout.lines()[0] == `hide "\u001b[2J\u009b\u202e"`
   })
 }
+
+test "the revised design is saved or printed, and a plain run of it is as promised" with scenarios {
+  with_tool(() => {
+    write_file("design", graded())
+    expect run_command("design --rescue title --revised revised")
+      == CommandResult { stdout: "{graded_changes}\n{graded_summary}" }
+    expect run_command("revised") == CommandResult { stdout: graded_summary }
+    expect run_command("design --rescue title --revised -")
+      == CommandResult { stdout: read_file("revised") else "" }
+    expect read_file("design") == graded()
+  })
+}
+
+test "--revised needs --rescue, and never overwrites the design" with scenarios {
+  with_tool(() => {
+    expect run_command("in --revised out") == rejection("--revised needs --rescue (see --help)")
+    expect run_command("{each("in", "-")} --rescue sky --revised ./in", input: small)
+      == rejection("--revised would overwrite the design")
+    expect read_file("in") == small and read_file("out") is none
+  })
+}
+
+test "a rescue that's refused saves nothing, and one that can't be saved prints nothing"
+    with scenarios {
+  with_tool(() => {
+    write_file("out", "earlier")
+    expect run_command("in --rescue sky -n 1 --revised out").exit_code == 1
+    expect read_file("out") == "earlier"
+
+    lost = run_command("in --rescue sky --revised missing/out")
+    expect lost.exit_code == 3 and lost.stdout == ""
+  })
+}
+
+test "whatever fails, the revised design is the old one or the new one" with scenarios {
+  with_tool(() => {
+    write_file("out", "earlier")
+    check_all_or_nothing("in --rescue sky --revised out")
+  })
+}
+
+test "two rescues at once act as if one ran after the other" with scenarios {
+  with_tool(
+    () => check_concurrent("in --rescue sky --revised out", "in --rescue title --revised out")
+  )
+}
+
+test "a damaged design is rescued, refused or rejected" (position: u16, new_byte: u8?)
+    with scenarios {
+  var input = copy volcano
+  index = Int(position) % input.size
+  if new_byte is some(byte) { input[index] = byte } else { input.truncate(index) }
+  with_tool(() => {
+    expect run_command("- --rescue banner --revised -", input).exit_code <= 2
+  })
+}

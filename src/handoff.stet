@@ -80,10 +80,6 @@ pub fn prepare(canvas: Canvas, stack: Stack, editor: Editor, plan: Plan) -> Hand
 
 pub fn Handoff.to_json(self) -> Text { json.pretty(json.encode(self)) + "\n" }
 
-pub fn Handoff.keeps_editable(self, ids: [Text]) -> Bool {
-  ids.all(id => @editability.any(outcome => outcome.id == id and outcome.state.is_editable))
-}
-
 fn outcomes_of(output: [Int], output_id: Str, stack: Stack, why: Reasons) -> List<Outcome> {
   claim delivery.reports_output(result, output_id, stack, output)
 

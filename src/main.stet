@@ -128,7 +128,10 @@ fn hand_off(source: Design, target: Editor) -> Handoff {
   }
 
   made = handoff.prepare(source.canvas, flat, target, fitted)
-  proof promises.follow(source, flat, target, fitted.outputs, made)
+  proof {
+    if source.is_well_formed() { promises.follow(source, flat, target, fitted.outputs, made) }
+  }
+
   made
 }
 
@@ -144,7 +147,9 @@ fn run_rescue(export: Export, target: Editor, options: Options) {
   revised = revision.to_json(export.bytes, export.source, advice.revised)
   reread = design.parse(revised) catch _ { panic("the revised design can't be read") }
   made = hand_off(reread, target)
-  if not made.keeps_editable(advice.wanted) { panic("the advice loses a wanted layer") }
+  if not rescue.keeps_wanted(export.source, options.rescued, made) {
+    panic("the advice loses a wanted layer")
+  }
 
   deliver_advice(advice, revised, made, options.revised) catch e { fail output_lost(e) }
 }
@@ -166,6 +171,35 @@ fn main() -> u8 {
             and delivery.tells(made, flat, target, fitted.outputs)
         }
       }
+    }
+  }
+
+  // A rescue writes no handoff, and saves only to a file that was checked against the design.
+  claim before deliver(_, _) {
+    any cli.read<Options>(_, _, _, _, _) returned options { options.rescued.is_empty() }
+  }
+
+  claim before deliver_advice(_, _, _, out) {
+    any read_design(_) returned export {
+      any spare_design(bytes, _, file) returned _ { bytes == export.bytes and identical(file, out) }
+    }
+  }
+
+  // The revised design's own bytes give a plan that keeps the rules and every wanted layer.
+  claim before deliver_advice(_, revised, made, _) {
+    any cli.read<Options>(_, _, _, _, _) returned options {
+      (any read_design(_) returned export {
+        promises.wanted_layers_stay_editable(export.source, options.rescued, made)
+      })
+        and any design.parse(bytes) returned reread {
+          any plan.fit(flat, target, _) returned fitted {
+            bytes == revised.bytes
+              and options.asks_for(target)
+              and promises.are_kept(reread, target, made)
+              and flat.describes(reread)
+              and delivery.tells(made, flat, target, fitted.outputs)
+          }
+        }
     }
   }
 

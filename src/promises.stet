@@ -122,3 +122,12 @@ spec fn required_layers_stay_editable(visible: [Layer], made: Handoff) -> Bool {
     }
   }
 }
+
+// `source` is the design as it was given to a rescue, and `made` is the handoff of its revision.
+pub spec fn wanted_layers_stay_editable(source: Design, named: [Text], made: Handoff) -> Bool {
+  every layer in visibility.visible_layers(source) {
+    not (layer.is_required or named.has(layer.id)) or any outcome in made.editability {
+      outcome.id == layer.id and outcome.state is :editable | :mask_applied
+    }
+  }
+}

@@ -7,12 +7,13 @@ import ./changes { Change }
 import ./design { Design, Node }
 import ./editor { Editor }
 import ./fusion { Bond }
+import ./handoff { Handoff }
 import ./plan
+import ./promises
 import ./reasons
 import ./stack
 
-// `wanted` has the ids of the layers that `revised` keeps editable.
-pub data Advice { wanted: List<Text>, changes: List<Change>, revised: Design }
+pub data Advice { changes: List<Change>, revised: Design }
 
 pub table Misnaming | message: Str {
   group             | "is a group, so name the layers in it"
@@ -30,9 +31,24 @@ pub fn advise(source: Design, named: [Text], editor: Editor) -> Advice {
 
   var marked = copy source
   change_all(edit marked.layers, node => node.required = node.required or named.has(node.id))
-  wanted = find_wanted(marked, editor)
+  check_alone(marked, editor)
   gentlest = find_gentlest(copy marked, editor)
-  Advice { wanted, revised: changes.revise(marked, gentlest), changes: gentlest }
+  Advice { revised: changes.revise(marked, gentlest), changes: gentlest }
+}
+
+// The last word on advice, given the design as it came and the handoff of its revision.
+pub fn keeps_wanted(source: Design, named: [Text], made: Handoff) -> Bool {
+  claim result == promises.wanted_layers_stay_editable(source, named, made)
+
+  flat = stack.flatten(source)
+  for layer in flat.layers {
+    if not (layer.is_required or named.has(layer.id)) { continue }
+    if not made.editability.any(outcome => outcome.id == layer.id and outcome.state.is_editable) {
+      return false
+    }
+  }
+
+  true
 }
 
 fn check_names(source: Design, named: [Text]) {
@@ -55,17 +71,16 @@ fn change_all(edit siblings: List<Node>, change: fn(edit Node)) {
   }
 }
 
-// Fails if one would be rendered even by itself. The search mustn't meet such a layer: if it's
-// clipped to a finish, hiding that would hide it too, and the design would seem to fit.
-fn find_wanted(marked: Design, editor: Editor) -> List<Text> {
+// Fails if a wanted layer would be rendered even by itself. The search mustn't meet such a layer:
+// if it's clipped to a finish, hiding that would hide it too, and the design would seem to fit.
+fn check_alone(marked: Design, editor: Editor) {
   flat = stack.flatten(marked)
-  var wanted = List<Text>(), lost = List<Int>()
+  var lost = List<Int>()
   for position, layer in flat.layers {
-    if not layer.is_required { continue }
-    if layer.can_stay_editable() { wanted.push(layer.id) } else { lost.push(position) }
+    if layer.is_required and not layer.can_stay_editable() { lost.push(position) }
   }
 
-  if lost.is_empty() { return wanted }
+  if lost.is_empty() { return }
 
   no_bonds: List<Bond?> = List.filled(flat.layers.size, none)
   fail Hopeless { reasons: reasons.for_refusal(:never_editable(lost, no_bonds), flat, editor) }

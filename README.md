@@ -19,6 +19,48 @@ A refusal writes no handoff, and gives the reason:
     $ tmp/main examples/volcano.json --max-layers 2
     layerfit: refused: keeping "title" editable takes 3 layers, and the limit is 2
 
+## Rescuing layers
+One grade over a thumbnail can leave nothing editable, as in [examples/graded.json](examples/graded.json).
+`--rescue ID`, which can be repeated, says what to change so that this layer stays editable, along
+with every visible required one. Those are the *wanted* layers. The summary is of the revised design.
+
+    $ tmp/main examples/graded.json --rescue title
+    lower "grade" beneath "words"
+    lower "vignette" beneath "words"
+
+    Fitted 7 visible layers into 4, with 3 still editable.
+
+    Layers, from the top:
+    logo      editable image
+    title     editable text
+    plate     editable shape
+    render-1  render of photo, face, grade, vignette
+
+    Editability lost:
+    face      priority 9  fused: "grade" adjusts "face"
+    photo     priority 3  fused: "grade" adjusts "photo"
+    grade     priority 0  fused: "grade" adjusts "face"
+    vignette  priority 0  fused: "vignette" blends into "grade" by multiply, which the editor lacks
+
+A *finish* is anything visible that neither is nor holds a wanted layer, and is an adjustment, is
+clipped, has a blend other than `normal` or `pass_through`, or is a group whose visible contents are
+all finishes. One inside another is changed only with it. These are the only changes:
+
+| Change | Meaning |
+|-|-|
+| `lower "grade" beneath "words"` | Move an unclipped finish, with all that's clipped to it, down its own list to just beneath that sibling. The sibling is visible, unclipped, no finish, and not the lowest visible one. Finishes that land together keep their order. |
+| `hide "gold"` | Hide a finish. |
+| `set "title" to normal blend` | For a wanted layer, or a group around one. |
+| `set "words" to full opacity` | For a group around a wanted layer. |
+
+The changes are listed in the design's order, and work under the same `--max-layers` and `--blend`.
+With the others kept, none can be left out, lowered less far, or lowered in place of being hidden.
+If no changes would work, the rescue is refused, with a reason that they can't remove.
+
+`--revised FILE` also saves the design with the changes made and the named layers marked `required`,
+and `--revised -` prints that in place of all else. A rescue can't take `--out`, since a handoff has
+to match the artwork: make the changes first. Naming a group or a hidden layer is bad input too.
+
 ## The design
 It's JSON with a `canvas` (`width`, `height`) and its `layers`, **from the bottom to the top**, as in
 [examples/volcano.json](examples/volcano.json). A field that isn't listed here is an error.
@@ -74,6 +116,10 @@ handoff that's delivered ([src/promises.stet](src/promises.stet) has the rules):
 unsorted output. A design with two layers of the same id is rejected. The command saves nothing
 unless the planner returned a plan.
 
+**Of a rescue,** whose search isn't proved either, it's checked on every run that each wanted layer
+is editable in the plan for the revised design's JSON. It's proved that nothing is advised or saved
+unless that check has passed, that this plan keeps the rules above, and that no handoff is delivered.
+
 **Where the proofs stop.** They begin once the JSON has been read, and end before it's written. They
 say nothing of crashes or time. What's visible, where it shows and how far an effect reaches are
 defined in [src/visibility.stet](src/visibility.stet) and [src/features.stet](src/features.stet), and
@@ -89,8 +135,11 @@ it isn't proved that an art program would agree with those.
   whose judge reads the design's tree and shares no code with the program.
 - That a reason is true. In random designs, the effects that it blames have to fuse the layer even
   with all the others taken away.
-- Reading and writing the JSON, the summary, that `--out` never overwrites the design, and that a
-  crash never leaves half a handoff.
+- That a rescue makes only the changes that it prints, that those are allowed and none is harsher than
+  needed, and that it's refused only if no changes work. Random designs are compared with a separate
+  model, which tries every gentler change, and for a refusal every set of changes.
+- Reading and writing the JSON, the summary, that `--out` and `--revised` never overwrite the design,
+  and that a crash never leaves half a file.
 
 ## How long it takes
 `slow/timing.py` fits scattered layers into a dozen, with `--blend multiply`. These are its times on
@@ -105,3 +154,8 @@ one machine, and not limits.
 
 Hundreds of layers with `--blend` modes, under a limit near 100, can take minutes too. Working out
 the limit that a refused design needs can also be slow: it took 15 s for 800 layers, 60% of them blends.
+
+A rescue tries each finish in each place. Of 1,000 random designs of 100 layers with 20 finishes, the
+median took 0.05 s and the slowest 2 s. The worst that was made on purpose, a grid of opaque strips
+under 20 multiplies, took 4.4 s. With 300 layers it took up to 6 s, and one of 8 designs with
+1,000 layers hadn't finished after 50 s.

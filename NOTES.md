@@ -1,7 +1,10 @@
 # Notes
 
 ## Open questions about the spec
-None.
+- Should `--text-first` put text first even when an image, a shape or a render lies over it? The ticket
+  makes no exception, but that would break rules 2 and 5: a title would cover the sticker that was on
+  it. So for now such text stops beneath what overlaps it, and isn't first. Moving the sticker up too
+  would bring the title nearer the top, but the ticket says that the rest keep their order.
 
 ## Rules that must always hold
 1. Every layer that I can see in my design is in exactly one output layer, and no hidden one is.
@@ -17,6 +20,8 @@ None.
 8. No change is needless or harsher than needed, and a rescue is refused only if no set of its
    changes works.
 9. A rescue never overwrites my design, and never writes a handoff.
+10. `--text-first` costs me nothing. The same layers stay editable, with the same content, and the
+    renders have the same names and layers.
 
 ## Other rules that a user would notice
 - A design is refused only for its `required` layers. One that requires nothing always fits, if need
@@ -50,6 +55,9 @@ None.
 - A layer that's caught between fused ones is blamed on effects that are enough to catch it. Others
   may catch it too, and are only named once those are gone.
 - Spare layers keep renders apart from each other, starting from the top.
+- With `--text-first`, text passes a render if none of the render's layers overlaps it, even within
+  the render's bounds. Text that's held back holds back only the text beneath it that it overlaps.
+  Text layers that end up next to each other keep their order.
 - A render is named `render-N`, with `_` added while a visible layer has that id. If none of it
   shows on the canvas, its bounds are empty.
 - `--out` and `--revised` replace their file, unless that's the design that was read, or an exact

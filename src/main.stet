@@ -163,7 +163,7 @@ fn main() -> u8 {
   claim before deliver(made, _) {
     any cli.read<Options>(_, _, _, _, _) returned options {
       any design.parse(_) returned source {
-        any plan.fit(flat, target, _) returned fitted {
+        any plan.fit(flat, target, _, _) returned fitted {
           options.asks_for(target)
             and promises.are_kept(source, target, made)
             and flat.describes(source)
@@ -192,7 +192,7 @@ fn main() -> u8 {
         promises.wanted_layers_stay_editable(export.source, options.rescued, made)
       })
         and any design.parse(bytes) returned reread {
-          any plan.fit(flat, target, _) returned fitted {
+          any plan.fit(flat, target, _, _) returned fitted {
             bytes == revised.bytes
               and options.asks_for(target)
               and promises.are_kept(reread, target, made)

@@ -2,6 +2,7 @@
 import ./editor { Editor }
 import ./fusion { Bond, Fusion, Unit }
 import ./guarantees
+import ./lifting
 import ./packing { Packing }
 import ./selection { Candidate }
 import ./stack { Stack }
@@ -19,7 +20,12 @@ pub type Refusal =
   | never_editable(layers: List<Int>, bonds: List<Bond?>)
   | over_limit(layers_needed: Int)
 
-pub fn fit(stack: Stack, editor: Editor, effort: Int = default_effort) -> Plan {
+pub fn fit(
+  stack: Stack,
+  editor: Editor,
+  effort: Int = default_effort,
+  is_text_first: Bool = false,
+) -> Plan {
   claim if succeeds { guarantees.all_hold(stack, editor, result.outputs) }
 
   forced = fusion.fuse(stack, editor)
@@ -31,7 +37,8 @@ pub fn fit(stack: Stack, editor: Editor, effort: Int = default_effort) -> Plan {
 
   choice =
     selection.choose(units, required, find_candidates(stack, units), editor.max_layers, effort)
-  outputs = use_spare_layers(units, choice.apart, editor.max_layers).outputs(units)
+  var outputs = use_spare_layers(units, choice.apart, editor.max_layers).outputs(units)
+  if is_text_first { outputs = lifting.lift_text(stack, outputs) }
   if not guarantees.are_kept(stack, editor, outputs) { panic("the plan breaks a guarantee") }
 
   Plan { outputs, bonds: forced.bonds, is_best: choice.is_best }

@@ -1,0 +1,71 @@
+import ./design { Bounds, Node }
+import ./editor { Editor }
+import ./plan
+import ./sketch { blended, clipped, design_of, image, masked, ranked, strip, text }
+
+// The layers are given from the bottom, and the outputs are listed from the top.
+fn listed(layers: [Node]) -> Text {
+  flat = stack.flatten(design_of(layers))
+  fitted = plan.fit(flat, Editor { max_layers: 12, blends: [:multiply] }, is_text_first: true)
+  names = fitted.outputs.map(output => output.map(layer => flat.layers[layer].id).join("+"))
+  names.reversed().join(" ")
+}
+
+fn title() -> Node { ranked(9, text("title", 10, 30)) }
+fn price() -> Node { text("price", 40, 50) }
+fn arrow() -> Node { image("arrow", 60, 70) }
+fn logo() -> Node { image("logo", 90, 100) }
+
+test "text comes first, and both it and the rest keep their order" {
+  expect listed([image("photo"), title(), arrow(), price(), logo()])
+    == "price title logo arrow photo"
+  expect listed([arrow(), logo(), title(), price()]) == "price title logo arrow"
+  expect listed([arrow(), logo()]) == "logo arrow"
+  expect listed([]) == ""
+}
+
+test "text that's rendered stays where it was" {
+  expect listed([masked(title()), logo()]) == "logo title"
+  expect listed([title(), clipped(image("gold")), logo()]) == "logo title+gold"
+}
+
+test "text stops beneath a layer that overlaps it" {
+  sticker = image("sticker", 29, 35)
+  expect listed([
+    title(),
+    arrow(),
+    each(sticker, masked(sticker), blended(:multiply, sticker)),
+    logo(),
+  ]) == "logo sticker title arrow"
+}
+
+test "text that's held back holds back only the text that it overlaps" {
+  sticker = image("sticker", 25, 35)
+  expect listed([price(), title(), sticker]) == "price sticker title"
+  expect listed([text("shadow", 5, 15), arrow(), title(), sticker]) == "sticker title shadow arrow"
+}
+
+test "text that's held back by the same layer keeps its order" {
+  expect listed([title(), arrow(), price(), image("frame")]) == "frame price title arrow"
+}
+
+test "text that overlaps only other text comes first" {
+  expect listed([text("shadow", 5, 15), arrow(), title(), logo()]) == "title shadow logo arrow"
+}
+
+test "text passes a layer that only touches it, or is masked away from it" {
+  expect listed([title(), each(image("a", 30, 40), masked(image("a"), strip(30, 40)))]) == "title a"
+}
+
+test "text passes a layer that it only meets off the canvas" {
+  above = Bounds { x: 0, y: -9, width: 100, height: 9 }
+  tall = Node { ..title(), bounds: Bounds { ..above, height: 15 } }
+  expect listed([tall, Node { ..logo(), bounds: above }]) == "title logo"
+}
+
+test "text passes a render through a gap between its layers" {
+  flat =
+    stack.flatten(design_of([title(), image("left", 0, 10), image("right", 30, 40), image("over")]))
+  expect lift_text(flat, [[0], [1, 2]]) == [[1, 2], [0]]
+  expect lift_text(flat, [[0], [1, 2, 3]]) == [[0], [1, 2, 3]]
+}

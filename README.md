@@ -11,6 +11,7 @@ Build it with `stet build`, which writes `tmp/main`.
     tmp/main examples/volcano.json --out tmp/handoff.json # and save the handoff
     tmp/main examples/volcano.json --max-layers 6         # the limit is 12 by default
     tmp/main examples/volcano.json --blend multiply --blend screen  # blends that the editor has
+    tmp/main examples/volcano.json --text-first           # list the editable text first
     tmp/main - --out - < examples/volcano.json            # print the handoff and no summary
 
 It exits with 0 if the design fits, 1 if it's refused, 2 for bad input and 3 if it can't write.
@@ -18,6 +19,19 @@ A refusal writes no handoff, and gives the reason:
 
     $ tmp/main examples/volcano.json --max-layers 2
     layerfit: refused: keeping "title" editable takes 3 layers, and the limit is 2
+
+## Text first
+`--text-first` moves the editable text up the new document, so that the creator finds it at the top of
+the layer list. The text keeps its order, and so do the rest: a list that reads logo, price, arrow,
+title, photo from the top becomes price, title, logo, arrow, photo. The summary, `document` and
+`editability` all follow. What stays editable, the renders and any refusal are the same as without it,
+and text that went into a render stays there.
+
+**Text never passes a layer that overlaps it,** since that would change the picture. It rises until
+it's beneath that layer, and other text may pass it. If the arrow above lay over the title, the list
+would become price, logo, arrow, title, photo.
+
+With `--rescue`, only the summary changes, and not the advice or the revised design.
 
 ## Rescuing layers
 One grade over a thumbnail can leave nothing editable, as in [examples/graded.json](examples/graded.json).

@@ -1,5 +1,5 @@
-// layerfit DESIGN [--max-layers N] [--blend MODE]... [--out FILE]
-// layerfit DESIGN [--max-layers N] [--blend MODE]... --rescue ID... [--revised FILE]
+// layerfit DESIGN [--max-layers N] [--blend MODE]... [--text-first] [--out FILE]
+// layerfit DESIGN [--max-layers N] [--blend MODE]... [--text-first] --rescue ID... [--revised FILE]
 import cli
 import io
 import json
@@ -22,6 +22,7 @@ data Options {
   design: cli.FileOrDash,       // the exported design, as JSON, or - for standard input
   max_layers: LayerLimit = 12,  // how many layers the editor allows
   blends: List<Blend>,          // a blend that the editor has besides normal
+  text_first: Bool,             // list editable text first, unless another layer lies over it
   // save the handoff here as JSON, or with - print it in place of the summary
   out: cli.FileOrDash?,
   rescued: List<Text>,  // say what to change so that this layer stays editable
@@ -117,13 +118,13 @@ fn run(options: Options) {
   target = Editor { max_layers: options.max_layers, blends: options.blends }
   if not options.rescued.is_empty() { return run_rescue(export, target, options) }
 
-  made = hand_off(export.source, target)
+  made = hand_off(export.source, target, options.text_first)
   deliver(made, options.out) catch e { fail output_lost(e) }
 }
 
-fn hand_off(source: Design, target: Editor) -> Handoff {
+fn hand_off(source: Design, target: Editor, is_text_first: Bool) -> Handoff {
   flat = stack.flatten(source)
-  fitted = plan.fit(flat, target) catch refusal {
+  fitted = plan.fit(flat, target, is_text_first: is_text_first) catch refusal {
     fail refused(reasons.for_refusal(refusal, flat, target))
   }
 
@@ -146,7 +147,7 @@ fn run_rescue(export: Export, target: Editor, options: Options) {
   // The summary comes from the very bytes that are saved, as a plain run's would.
   revised = revision.to_json(export.bytes, export.source, advice.revised)
   reread = design.parse(revised) catch _ { panic("the revised design can't be read") }
-  made = hand_off(reread, target)
+  made = hand_off(reread, target, options.text_first)
   if not rescue.keeps_wanted(export.source, options.rescued, made) {
     panic("the advice loses a wanted layer")
   }

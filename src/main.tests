@@ -3,7 +3,9 @@ import server/scenarios {
   CommandResult, check_all_or_nothing, check_concurrent, read_file, run_command, write_file,
 }
 import ./design { Bounds, Node }
-import ./sketch { adjustment, blended, clipped, faded, group, image, opaque, required, text }
+import ./sketch {
+  adjustment, blended, clipped, faded, group, hidden, image, masked, opaque, required, text,
+}
 
 const small = """
   \{"canvas": \{"width": 100, "height": 10}, "layers": [
@@ -29,6 +31,7 @@ const small_summary = """
   """
 
 const small_handoff: [u8] = embed "../test/small-handoff.json"
+const text_first_handoff: [u8] = embed "../test/text-first-handoff.json"
 const volcano: [u8] = embed "../examples/volcano.json"
 
 fn with_tool(scene: fn()) {
@@ -120,13 +123,12 @@ fn placed(node: Node, priority: Size, x: i32, y: i32, width: u32, height: u32) -
   Node { ..node, priority, bounds: Bounds { x, y, width, height } }
 }
 
+fn shape(id: Str) -> Node { Node { ..image(id), kind: :shape } }
 fn whole(id: Str, priority: Size = 0) -> Node { placed(image(id), priority, 0, 0, 1280, 720) }
 fn photo() -> Node { opaque(whole("photo", 3)) }
 fn face() -> Node { placed(image("face"), 9, 780, 90, 500, 630) }
 
-fn plate() -> Node {
-  placed(Node { ..image("plate"), kind: :shape }, 2, 30, 30, 800, 200)
-}
+fn plate() -> Node { placed(shape("plate"), 2, 30, 30, 800, 200) }
 
 fn title() -> Node { placed(text("title"), 10, 50, 50, 760, 160) }
 
@@ -342,5 +344,160 @@ test "a damaged design is rescued, refused or rejected" (position: u16, new_byte
   if new_byte is some(byte) { input[index] = byte } else { input.truncate(index) }
   with_tool(() => {
     expect run_command("- --rescue banner --revised -", input).exit_code <= 2
+  })
+}
+
+fn headline() -> Node {
+  content = json.RawJson.read_json(`{"text":"IT ERUPTED"}`)
+  Node { ..placed(text("title"), 10, 50, 50, 700, 160), content }
+}
+
+fn banner() -> Node {
+  group("words", [placed(shape("plate"), 2, 30, 30, 740, 200), headline()])
+}
+
+fn price(priority: Size = 1) -> Node { placed(text("price"), priority, 50, 260, 300, 100) }
+fn arrow() -> Node { placed(shape("arrow"), 4, 500, 400, 200, 140) }
+fn portrait() -> Node { placed(image("face"), 9, 800, 140, 460, 580) }
+fn logo() -> Node { placed(image("logo"), 5, 1160, 20, 100, 100) }
+
+test "text is listed first only with --text-first" with scenarios {
+  input = thumbnail([photo(), headline(), arrow(), price(), logo()])
+  plain = """
+    Fitted 5 visible layers into 5, with 5 still editable.
+
+    Layers, from the top:
+    logo   editable image
+    price  editable text
+    arrow  editable shape
+    title  editable text
+    photo  editable image
+
+    """
+  lifted = """
+    Fitted 5 visible layers into 5, with 5 still editable.
+
+    Layers, from the top:
+    price  editable text
+    title  editable text
+    logo   editable image
+    arrow  editable shape
+    photo  editable image
+
+    """
+  with_tool(() => {
+    expect run_command("-", input) == CommandResult { stdout: plain }
+    expect run_command("- --text-first", input) == CommandResult { stdout: lifted }
+    expect run_command("--help").stdout.contains("--text-first")
+  })
+}
+
+test "text comes first from any group" with scenarios {
+  offer = group("offer", [placed(shape("tag"), 1, 30, 250, 340, 120), price(8)])
+  input = thumbnail([photo(), banner(), portrait(), offer, arrow(), logo()])
+  stdout = """
+    Fitted 8 visible layers into 6, with 5 still editable.
+
+    Layers, from the top:
+    price     editable text
+    title     editable text
+    logo      editable image
+    arrow     editable shape
+    face      editable image
+    render-1  render of photo, plate, tag
+
+    Editability lost:
+    photo  priority 3  fused: there's no room for it in 6 layers
+    plate  priority 2  fused: there's no room for it in 6 layers
+    tag    priority 1  fused: there's no room for it in 6 layers
+
+    """
+  with_tool(() => {
+    expect run_command("- --text-first -n 6", input) == CommandResult { stdout }
+  })
+}
+
+test "text that went into a render doesn't come first" with scenarios {
+  gold = clipped(placed(image("gold"), 0, 50, 260, 300, 100))
+  ghost = masked(placed(text("ghost"), 7, 50, 600, 300, 80))
+  input = thumbnail([photo(), headline(), price(), gold, ghost, logo()])
+  stdout = """
+    Fitted 6 visible layers into 5, with 3 still editable.
+
+    Layers, from the top:
+    title     editable text
+    logo      editable image
+    render-2  render of ghost
+    render-1  render of price, gold
+    photo     editable image
+
+    Editability lost:
+    ghost  priority 7  rasterized: the editor has no masks
+    price  priority 1  fused: "gold" is clipped onto "price"
+    gold   priority 0  fused: "gold" is clipped onto "price"
+
+    """
+  with_tool(() => {
+    expect run_command("- --text-first", input) == CommandResult { stdout }
+  })
+}
+
+test "the handoff's document and editability have the text first" with scenarios {
+  input = thumbnail([photo(), faded(0.5, group("words", [headline()])), logo()])
+  stdout = json.pretty(text_first_handoff.utf8_lossy()) + "\n"
+  with_tool(() => {
+    expect run_command("- --text-first --out -", input) == CommandResult { stdout }
+  })
+}
+
+test "with no editable text, --text-first changes nothing" with scenarios {
+  input = thumbnail([photo(), hidden(headline()), portrait(), logo()])
+  stdout = """
+    Fitted 3 visible layers into 3, with 3 still editable.
+
+    Layers, from the top:
+    logo   editable image
+    face   editable image
+    photo  editable image
+
+    """
+  with_tool(() => {
+    expect run_command("- --text-first", input) == CommandResult { stdout }
+  })
+}
+
+test "--text-first doesn't change a refusal" with scenarios {
+  input = thumbnail([photo(), required(headline()), logo()])
+  with_tool(() => {
+    expect run_command("- -n 1 {each("", "--text-first")}", input) == CommandResult {
+      exit_code: 1,
+      stderr: "layerfit: refused: keeping \"title\" editable takes 2 layers, and the limit is 1\n",
+    }
+  })
+}
+
+test "--text-first changes a rescue's summary, but not its advice or revision" with scenarios {
+  input = thumbnail([photo(), portrait(), banner(), logo(), adjustment("grade")])
+  stdout = """
+    lower "grade" beneath "words"
+
+    Fitted 6 visible layers into 4, with 3 still editable.
+
+    Layers, from the top:
+    title     editable text
+    logo      editable image
+    plate     editable shape
+    render-1  render of photo, face, grade
+
+    Editability lost:
+    face   priority 9  fused: "grade" adjusts "face"
+    photo  priority 3  fused: "grade" adjusts "photo"
+    grade  priority 0  fused: "grade" adjusts "face"
+
+    """
+  with_tool(() => {
+    expect run_command("- --text-first --rescue title", input) == CommandResult { stdout }
+    expect run_command("- --text-first --rescue title --revised -", input)
+      == run_command("- --rescue title --revised -", input)
   })
 }

@@ -1,5 +1,7 @@
 import ./design { Bounds, Node }
 import ./editor { Editor }
+import ./handoff
+import ./judge { Judge }
 import ./plan
 import ./sketch { blended, clipped, design_of, image, masked, ranked, strip, text }
 
@@ -68,4 +70,52 @@ test "text passes a render through a gap between its layers" {
     stack.flatten(design_of([title(), image("left", 0, 10), image("right", 30, 40), image("over")]))
   expect lift_text(flat, [[0], [1, 2]]) == [[1, 2], [0]]
   expect lift_text(flat, [[0], [1, 2, 3]]) == [[0], [1, 2, 3]]
+}
+
+fn Judge.is_text(self, output: [Int]) -> Bool {
+  leaf = @leaves[output[0]]
+  output.size == 1 and leaf.node.kind is :text and leaf.is_editable_alone()
+}
+
+// A slow model, which deals the outputs from the top. Next is always the highest text that nothing
+// left lies over, or else the highest output.
+fn deal(rules: Judge, outputs: [List<Int>]) -> List<List<Int>> {
+  var left = copy outputs, dealt = List<List<Int>>()
+  while not left.is_empty() {
+    uppers = left.join([])
+    free_text = left.find_last_where(output => {
+      rules.is_text(output) and not uppers.any(upper => rules.overlaps.has((upper, output[0])))
+    })
+
+    dealt.push(left.remove(free_text else left.size - 1))
+  }
+
+  dealt.reversed()
+}
+
+test "random designs are listed as the model says, and lose nothing by it" {
+  var moved = 0, held_back = 0
+  for seed in 0..10_000 {
+    source = sketch.random_design(u64(seed), 2 + seed % 11)
+    flat = stack.flatten(source)
+    target = Editor { max_layers: 1 + seed % 13, blends: [:multiply, :screen] }
+    plain = plan.fit(flat, target) catch _ { continue }
+    lifted = plan.fit(flat, target, is_text_first: true)
+    rules = judge.judge_of(source)
+    expect lifted.outputs == deal(rules, plain.outputs)
+    expect rules.allows(target, lifted.outputs)
+
+    before = handoff.prepare(source.canvas, flat, target, plain)
+    after = handoff.prepare(source.canvas, flat, target, lifted)
+    expect after.renders == before.renders and after.is_best == before.is_best
+    expect after.document.layers.sorted_by(layer => layer.id[..])
+      == before.document.layers.sorted_by(layer => layer.id[..])
+    expect after.editability.sorted_by(outcome => outcome.id[..])
+      == before.editability.sorted_by(outcome => outcome.id[..])
+
+    if lifted.outputs != plain.outputs { moved += 1 }
+    if not lifted.outputs.map(output => rules.is_text(output)).is_sorted() { held_back += 1 }
+  }
+
+  expect moved > 1_000 and held_back > 1_000
 }

@@ -132,7 +132,7 @@ fn visible_layers(siblings: [Node]) -> List<Node> {
 }
 
 // Returns false if the design is refused.
-fn expect_same_picture(seed: u64) -> Bool {
+fn expect_same_picture(seed: u64, is_text_first: Bool) -> Bool {
   source = sketch.random_design(seed, 2 + Int(seed % 11))
   target = Editor {
     max_layers: 1 + Int(seed % 7),
@@ -141,7 +141,7 @@ fn expect_same_picture(seed: u64) -> Bool {
 
   // The proofs begin after the JSON is read and end before it's written, so both are included here.
   flat = stack.flatten(design.parse(json.encode_deep(source)))
-  fitted = plan.fit(flat, target) catch _ { return false }
+  fitted = plan.fit(flat, target, is_text_first: is_text_first) catch _ { return false }
   prepared = handoff.prepare(source.canvas, flat, target, fitted)
   made = json.decode_strict<Handoff>(prepared.to_json())
   expect made == prepared
@@ -170,9 +170,10 @@ fn expect_same_picture(seed: u64) -> Bool {
 }
 
 test "the handoff has each visible layer once, and looks the same as the design" {
+  is_text_first = each(false, true)
   var fitted = 0
   for seed in 0..20_000 {
-    if expect_same_picture(u64(seed)) { fitted += 1 }
+    if expect_same_picture(u64(seed), is_text_first) { fitted += 1 }
   }
 
   expect fitted > 12_000

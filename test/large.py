@@ -28,11 +28,11 @@ def overlap(first, second):
             and a["y"] < b["y"] + b["height"] and b["y"] < a["y"] + a["height"])
 
 
-def check(count, limit, blend_share):
+def check(count, limit, blend_share, *more_options):
     design = make_design(count, count, blend_share)
     with open("design.json", "w") as file:
         json.dump(design, file)
-    options = ["--max-layers", str(limit), "--blend", "multiply", "--out", "handoff.json"]
+    options = ["--max-layers", str(limit), "--blend", "multiply", "--out", "handoff.json", *more_options]
     subprocess.run([os.environ["PROGRAM"], "design.json", *options], check=True, stdout=subprocess.DEVNULL)
     with open("handoff.json") as file:
         handoff = json.load(file)
@@ -49,9 +49,19 @@ def check(count, limit, blend_share):
             if overlap(upper, lower):
                 assert places[lower["id"]] < places[upper["id"]]
                 assert upper.get("blend") != "screen" or places[lower["id"]][0] == places[upper["id"]][0]
+    return handoff
+
+
+def check_text_first(count, limit, blend_share):
+    plain, lifted = check(count, limit, blend_share), check(count, limit, blend_share, "--text-first")
+    before, after = plain["document"]["layers"], lifted["document"]["layers"]
+    assert after != before and lifted["renders"] == plain["renders"]
+    assert sorted(after, key=lambda layer: layer["id"]) == sorted(before, key=lambda layer: layer["id"])
+    assert [layer for layer in after if layer["kind"] != "text"] == [layer for layer in before if layer["kind"] != "text"]
 
 
 if __name__ == "__main__":
     check(count=80, limit=12, blend_share=0.1)
-    check(count=500, limit=50, blend_share=0.01)
+    check_text_first(count=500, limit=50, blend_share=0.01)
     check(count=3000, limit=12, blend_share=0.002)
+    check_text_first(count=1000, limit=1000, blend_share=0)

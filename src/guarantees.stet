@@ -54,7 +54,7 @@ spec fn each_output_is_in_order(outputs: [List<Int>]) -> Bool {
   }
 }
 
-spec fn overlapping_layers_stay_in_order(stack: Stack, outputs: [List<Int>]) -> Bool {
+pub spec fn overlapping_layers_stay_in_order(stack: Stack, outputs: [List<Int>]) -> Bool {
   every place, output in outputs {
     every lower_place in 0..place { none_has_passed(stack, output, outputs[lower_place]) }
   }

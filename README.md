@@ -134,6 +134,11 @@ unless the planner returned a plan.
 is editable in the plan for the revised design's JSON. It's proved that nothing is advised or saved
 unless that check has passed, that this plan keeps the rules above, and that no handoff is delivered.
 
+**With `--text-first`,** the rules above hold too, since the check comes after the text has moved. Of
+that move ([src/lifting.stet](src/lifting.stet)), it's proved that it only reorders the plan's outputs,
+that all but the editable text keep their order, and that it never swaps layers that overlap. If only
+editable text lies over editable text, it's proved that all of it comes first, in the order it had.
+
 **Where the proofs stop.** They begin once the JSON has been read, and end before it's written. They
 say nothing of crashes or time. What's visible, where it shows and how far an effect reaches are
 defined in [src/visibility.stet](src/visibility.stet) and [src/features.stet](src/features.stet), and
@@ -152,6 +157,9 @@ it isn't proved that an art program would agree with those.
 - That a rescue makes only the changes that it prints, that those are allowed and none is harsher than
   needed, and that it's refused only if no changes work. Random designs are compared with a separate
   model, which tries every gentler change, and for a refusal every set of changes.
+- That `--text-first` makes that move and changes nothing else, such as a render's name or a rescue's
+  advice, and how far text rises once some of it is held back. Random designs are compared with a
+  separate model of the order, and are painted with the option too.
 - Reading and writing the JSON, the summary, that `--out` and `--revised` never overwrite the design,
   and that a crash never leaves half a file.
 

@@ -115,12 +115,17 @@ you get, but it's only tested that you get one.
 **Proved, given that check,** of the design that was read, the options that were given and the
 handoff that's delivered ([src/promises.stet](src/promises.stet) has the rules):
 - Each visible layer is in exactly one output layer, and nothing else is in any.
-- Two layers whose areas share a pixel keep their stacking order, in a render's list too.
-- A blend, an adjustment or a clipped layer is fused with every layer within its reach that it shares
-  a pixel with, unless an opaque layer lies between them there. The one exception is a blend that the
-  editor has, which is fused with nothing else and isn't in an isolated group with layers below it.
-- A group with a blend is fused whole, and so are layers that overlap in a faded or masked group.
-- The limit is met. A required layer is kept as it is, or is a masked image that's rendered alone.
+- Layers that overlap keep their stacking order, in a render's list too. They overlap if their bounds
+  share a pixel on the canvas, after masks and clipping.
+- A blend, an adjustment or a clipped layer is fused with each layer that it acts on, unless opaque
+  layers between them cover all of their overlap.
+- The one exception is a blend that the editor has. It may be left to the editor if its layer or group
+  is fused with nothing else, and no group keeps it from acting on the layers below.
+- A group with a blend other than `normal` or `pass_through` is fused whole. That's proved only of a
+  group that isn't clipped, and a clipped one can be split.
+- Layers that overlap in a group with an opacity or a mask are fused.
+- The limit is met. A visible required layer is kept as it is, or is a masked image that's rendered
+  alone. A hidden one is left out.
 - A kept layer has its own kind, bounds and content, and its opacity times its groups'. A render's
   bounds crop none of its layers. An output layer has a blend only if that was left to the editor.
 - `editability` has each visible layer's output and true state, and a reason for any loss. `hidden`
@@ -131,23 +136,27 @@ unsorted output. A design with two layers of the same id is rejected. The comman
 unless the planner returned a plan.
 
 **Of a rescue,** whose search isn't proved either, it's checked on every run that each wanted layer
-is editable in the plan for the revised design's JSON. It's proved that nothing is advised or saved
-unless that check has passed, that this plan keeps the rules above, and that no handoff is delivered.
+is editable in the revised design's plan. It's proved that nothing is advised or saved unless that
+check has passed, that this plan keeps the rules above, and that no handoff is delivered.
 
 **With `--text-first`,** the rules above hold too, since the check comes after the text has moved. Of
-that move ([src/lifting.stet](src/lifting.stet)), it's proved that it only reorders the plan's outputs,
-that all but the editable text keep their order, and that it never swaps layers that overlap. If only
-editable text lies over editable text, it's proved that all of it comes first, in the order it had.
+that move ([src/lifting.stet](src/lifting.stet)), it's proved that:
+- It only reorders the output layers, and all but the editable text keep their order.
+- It never swaps layers that overlap.
+- If no image, shape or render lies over any of the editable text, all that text comes first, in the
+  order it had.
 
 **Where the proofs stop.** They begin once the JSON has been read, and end before it's written. They
 say nothing of crashes or time. What's visible, where it shows and how far an effect reaches are
 defined in [src/visibility.stet](src/visibility.stet) and [src/features.stet](src/features.stet), and
-it isn't proved that an art program would agree with those.
+it isn't proved that an art program would agree with those. **So keeping the rules doesn't prove that
+the picture is the same.** It can differ where a blur softens the edge of an opaque layer, and uncovers
+what that layer hid ([REVIEWS.md](REVIEWS.md) has a case).
 
 **Only tested.**
 - That a handoff looks the same as its design. Thousands of random designs go through JSON, and they
   and their handoffs are painted and compared pixel by pixel, with the normal, multiply and screen
-  blends. No real art program or editor has been tried.
+  blends. No test paints a blur, and no real art program or editor has been tried.
 - That the planner always finds a plan that passes, unless there's none and the design is refused.
   Also that no plan keeps more important layers when `is_best` is true, and that even when it's false
   no layer is lost for less important ones. Small designs are compared with a search of every plan,
@@ -160,8 +169,9 @@ it isn't proved that an art program would agree with those.
 - That `--text-first` makes that move and changes nothing else, such as a render's name or a rescue's
   advice, and how far text rises once some of it is held back. Random designs are compared with a
   separate model of the order, and are painted with the option too.
-- Reading and writing the JSON, the summary, that `--out` and `--revised` never overwrite the design,
-  and that a crash never leaves half a file.
+- Reading and writing the JSON, the summary, and that a crash never leaves half a file.
+- That `--out` and `--revised` never overwrite the design. They know it by the bytes that were read, so
+  a file that's piped in through a program which changes it isn't protected.
 
 ## How long it takes
 `slow/timing.py` fits scattered layers into a dozen, with `--blend multiply`. These are its times on

@@ -76,3 +76,73 @@ Each of these was seen, and follows a stated rule, but could hurt a user.
   `python3 -m json.tool d.json | tmp/main - --rescue title --revised d.json`.
 - **An exact copy of the design counts as the design.** If `r.json` is a revised design, then
   `tmp/main r.json --rescue title --revised r2.json` works once, and exits with 2 when it's repeated.
+
+## 2027-01-08, a second look, at 2dca8e1
+Two more bugs, and another form of bug 1. The program wasn't changed, so bugs 1 to 3 are still there.
+
+### What was tried
+- 20,000 random designs through a new painter, 16,000 of them with real blurs, among clipping, opaque layers
+  and layers off the canvas. The picture was wrong only where a blur met one of those three.
+- The time of designs that fit: 2,500 collages with multiplied tape or shadows, and 16 rescues of 100 layers
+  with up to 20 finishes. No rescue took 2 s.
+- 600 scattered designs with many ties. In the 63 that were cut short, breaking the ties at random kept no more.
+- Ways to spell and order the options, odd file names, huge limits, nulls, repeated and escaped keys, byte
+  order marks and other encodings. Nothing was wrong.
+
+### Bugs
+**4. A blurred rim light that's clipped to a face is lost from the picture, with no warning.**
+
+    {"canvas":{"width":40,"height":40},"layers":[
+     {"id":"face","kind":"image","bounds":{"x":0,"y":0,"width":20,"height":40}},
+     {"id":"rim","kind":"group","clipped":true,"layers":[
+      {"id":"light","kind":"shape","bounds":{"x":20,"y":0,"width":10,"height":40}},
+      {"id":"blur","kind":"adjustment","bounds":{"x":0,"y":0,"width":40,"height":40}}]}]}
+
+- Right: one render of all three (rule 5). The blur spreads `light` onto the face's edge. Its bounds hold all
+  that it reads, and there's no mask and no opaque layer, so this isn't bug 1.
+- Seen: exit 0, with a render of `face` and `blur`, and another of `light` whose bounds are empty. Painted with
+  a black face, a white light and a 5 by 5 box blur, the design has a rim of 80 pixels, which is 40% white
+  at (19, 20). The handoff's face is all black.
+
+**5. A collage of 93 layers that fits, and requires nothing, takes minutes at the default limit.** This prints
+40 photos between two side panels, a title, and 50 bits of multiplied tape. Run it with `--blend multiply`.
+
+    import json
+    def layer(id, x, y, width, height, **more):
+        return {"id": id, "kind": "image", "bounds": {"x": x, "y": y, "width": width, "height": height}, **more}
+    print(json.dumps({"canvas": {"width": 1280, "height": 720}, "layers":
+        [layer("left", 0, 0, 100, 720), layer("title", 50, 670, 1100, 50, kind="text", priority=9),
+         layer("right", 1100, 0, 100, 720)]
+        + [layer(f"photo{r}-{c}", 100 + c * 250, r * 66, 250, 66) for r in range(10) for c in range(4)]
+        + [layer(f"tape{r}-{c}", 90 + c * 250, r * 66 + 10, 20, 20, blend="multiply")
+           for r in range(10) for c in range(5)]}))
+
+- Right: an answer in seconds. README.md gives 1.9 s as its slowest for 200 layers, and warns of minutes only
+  for hundreds of layers under a limit near 100, or for thousands.
+- Seen: the plan came after nearly 3 minutes of processor time, with nothing printed before. Without `--blend` it
+  comes at once. With 3 photos across it took 11 s. Unlike bug 2, there's no refusal to explain.
+- This one was made to be hard, but plain collages are slow too. Of 1,750 random grids of photos with captions,
+  and tape across the seams, 15 took over 10 s, with 119 to 147 layers. The slowest took 50 s.
+
+**Bug 1 again, with no layer uncovered.** In its design, take out `plate`, and put a multiplied image `tint`
+on top of everything, with the bounds of `photo`.
+- Right: `tint` is rendered with `bg`, which it blends into at the inset's soft edge (rules 3 and 5).
+- Seen: exit 0, with `bg` kept apart. With `tint` white and all else 50% gray, the design is an even gray.
+  The handoff has a pale outline of 144 pixels, and is 82% white at (10, 10).
+
+### For the owner to decide
+Each of these was seen, and follows a stated rule, but could hurt a user.
+- **Ties among unimportant layers can use up the search, and cost an important layer.** Use `--blend multiply`.
+  Over a background, put three texts of priority 9, with 4 multiplied strips on `a`, and 6 that each cross `b`
+  and `c`. Off to the side, add stickers of priority 1, each under its own multiply. With 45 stickers, `b` and
+  `c` stay editable. With 50, only `a` does, beside ten lesser layers. The summary does say that there were too
+  many ties, but rule 6 reads as if lesser layers could never have this effect.
+- **A blur never reads a layer that's wholly off the canvas,** even if its bounds hold that layer. If the art
+  program blurs past the edge, a light that's parked there loses its glow, as in bug 4.
+- **A hidden clipped layer takes a blend away.** With `--blend multiply`, a multiplied text in a `pass_through`
+  group is handed off as multiply. Clip a hidden layer to that group, and it's handed off as normal, with no
+  word. README.md says that clipping isolates a group, but not that hidden clipping does.
+- **A required multiplied text on an opaque card is refused,** with `--blend multiply`, if the two are in a
+  `normal` group over a background. The editor would have painted the same picture.
+- **A rescue can bury a finish.** It may lower a grade beneath a group whose opaque photo fills the canvas. The
+  grade then changes nothing, and the advice doesn't say so.

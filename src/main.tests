@@ -132,11 +132,13 @@ fn plate() -> Node { placed(shape("plate"), 2, 30, 30, 800, 200) }
 
 fn title() -> Node { placed(text("title"), 10, 50, 50, 760, 160) }
 
-fn thumbnail(layers: [Node]) -> Text {
-  json.encode_deep(Design { canvas: design.Canvas { width: 1280, height: 720 }, layers }) catch _ {
+fn on_canvas(width: u32, height: u32, layers: [Node]) -> Text {
+  json.encode_deep(Design { canvas: design.Canvas { width, height }, layers }) catch _ {
     panic("it isn't deep")
   }
 }
+
+fn thumbnail(layers: [Node]) -> Text { on_canvas(1280, 720, layers) }
 
 fn graded() -> Text {
   thumbnail([
@@ -500,4 +502,78 @@ test "--text-first changes a rescue's summary, but not its advice or revision" w
     expect run_command("- --text-first --rescue title --revised -", input)
       == run_command("- --rescue title --revised -", input)
   })
+}
+
+fn square(node: Node, x: i32 = 10) -> Node { placed(node, 0, x, 10, 20, 20) }
+fn background(width: u32) -> Node { opaque(placed(image("bg"), 0, 0, 0, width, 40)) }
+fn blur() -> Node { placed(adjustment("blur"), 0, 0, 0, 40, 40) }
+
+test "a plate is rendered with the opaque photo whose edge a blur softens" with scenarios {
+  inset = group("inset", [square(shape("plate")), opaque(square(image("photo"))), blur()])
+  stdout = """
+    Fitted 4 visible layers into 2, with 1 still editable.
+
+    Layers, from the top:
+    render-1  render of plate, photo, blur
+    bg        editable image
+
+    Editability lost:
+    plate  priority 0  fused: "blur" adjusts "plate"
+    photo  priority 0  fused: "blur" adjusts "photo"
+    blur   priority 0  fused: "blur" adjusts "photo"
+
+    """
+  input = on_canvas(40, 40, [background(40), blended(:normal, inset)])
+  with_tool(() => { expect run_command("-", input) == CommandResult { stdout } })
+}
+
+test "a tint blends into the background at a photo's soft edge" with scenarios {
+  inset = blended(:normal, group("inset", [opaque(square(image("photo"))), blur()]))
+  stdout = """
+    Fitted 4 visible layers into 1, with 0 still editable.
+
+    Layers, from the top:
+    render-1  render of bg, photo, blur, tint
+
+    Editability lost:
+    bg     priority 0  fused: "tint" blends into "bg" by multiply, which the editor lacks
+    photo  priority 0  fused: "blur" adjusts "photo"
+    blur   priority 0  fused: "blur" adjusts "photo"
+    tint   priority 0  fused: "tint" blends into "blur" by multiply, which the editor lacks
+
+    """
+  input = on_canvas(40, 40, [background(40), inset, blended(:multiply, square(image("tint")))])
+  with_tool(() => { expect run_command("-", input) == CommandResult { stdout } })
+}
+
+test "one pixel past a photo's edge softens it, but not if that's off the canvas" with scenarios {
+  left = group("left", [
+    square(shape("plate1"), 0),
+    opaque(square(image("photo1"), 0)),
+    placed(adjustment("curves1"), 0, -5, 10, 25, 20),
+  ])
+  right = group("right", [
+    square(shape("plate2"), 60),
+    opaque(square(image("photo2"), 60)),
+    placed(adjustment("curves2"), 0, 60, 10, 21, 20),
+  ])
+  stdout = """
+    Fitted 7 visible layers into 4, with 2 still editable.
+
+    Layers, from the top:
+    render-2  render of plate2, photo2, curves2
+    render-1  render of photo1, curves1
+    plate1    editable shape
+    bg        editable image
+
+    Editability lost:
+    photo1   priority 0  fused: "curves1" adjusts "photo1"
+    curves1  priority 0  fused: "curves1" adjusts "photo1"
+    plate2   priority 0  fused: "curves2" adjusts "plate2"
+    photo2   priority 0  fused: "curves2" adjusts "photo2"
+    curves2  priority 0  fused: "curves2" adjusts "photo2"
+
+    """
+  input = on_canvas(100, 40, [background(100), blended(:normal, left), blended(:normal, right)])
+  with_tool(() => { expect run_command("-", input) == CommandResult { stdout } })
 }

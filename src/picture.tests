@@ -2,7 +2,7 @@
 // The painter reads only the design's tree, and shares no code with the planner.
 import json
 import random
-import ./design { Blend, Bounds, Node }
+import ./design { Blend, Bounds, Design, Node }
 import ./editor { Editor }
 import ./handoff { Handoff }
 import ./plan
@@ -38,36 +38,57 @@ fn Pixel.over(self, backdrop: Pixel, blend: Blend?) -> Pixel {
   backdrop.toward(Pixel { shade: @gray() + (mixed - @gray()) * backdrop.alpha, alpha: 1.0 }, @alpha)
 }
 
-// Paints one pixel, with only these layers showing.
-data Painter { x: Int, y: Int, showing: [Text] }
+data Spot { x: Int, y: Int }
 
-fn Painter.noise(self, name: Str) -> F64 {
+fn Spot.noise(self, name: Str) -> F64 {
   var seed = u64(@x * 100 + @y)
   for byte in name.bytes { seed = seed *% 131 +% u64(byte) }
   var rng = random.new(seed)
   rng.float()
 }
 
-fn Painter.is_within(self, bounds: Bounds?) -> Bool {
+fn Spot.is_within(self, bounds: Bounds?) -> Bool {
   box = bounds else return true
   0 <= @x - box.x < box.width and 0 <= @y - box.y < box.height
 }
 
-fn Painter.strength(self, node: Node) -> F64 {
+fn Spot.strength(self, node: Node) -> F64 {
   mask = node.mask else return node.opacity
   if @is_within(mask.bounds) { node.opacity * @noise("mask {node.id}") } else { 0.0 }
 }
 
-fn Painter.artwork(self, node: Node) -> Pixel {
-  if node.kind is :group { return @paint(node.layers, Pixel {}) }
-  if not (@showing.has(node.id) and @is_within(node.bounds)) { return Pixel {} }
+// It has a pixel for each spot of the canvas.
+type Picture = List<Pixel>
 
-  Pixel { shade: @noise(node.id), alpha: 1.0 }.times(
-    if node.opaque { 1.0 } else { @noise("alpha {node.id}") }
-  )
+// What every adjustment does.
+type Look = darken | blur
+
+// Paints with only these layers showing. `masks` are those over what it's painting.
+data Painter { spots: [Spot], look: Look, showing: [Text], masks: List<Bounds?> = [] }
+
+fn Painter.picture(self, pixel_at: fn(Int, Spot) -> Pixel) -> Picture {
+  List.filled_by(@spots.size, at => pixel_at(at, @spots[at]))
 }
 
-fn Painter.paint(self, siblings: [Node], backdrop: Pixel) -> Pixel {
+fn Painter.blank(self) -> Picture { List.filled(@spots.size, Pixel {}) }
+
+fn Painter.under_mask_of(self, node: Node) -> Painter {
+  Painter { ..self, masks: (copy @masks) + [node.mask?.bounds] }
+}
+
+fn Painter.artwork(self, node: Node) -> Picture {
+  if node.kind is :group { return @under_mask_of(node).paint(node.layers, @blank()) }
+  if not @showing.has(node.id) { return @blank() }
+
+  @picture((_, spot) => {
+    if not spot.is_within(node.bounds) { return Pixel {} }
+    Pixel { shade: spot.noise(node.id), alpha: 1.0 }.times(
+      if node.opaque { 1.0 } else { spot.noise("alpha {node.id}") }
+    )
+  })
+}
+
+fn Painter.paint(self, siblings: [Node], backdrop: Picture) -> Picture {
   var result = backdrop
   for at, node in siblings {
     if node.clipped or not node.visible { continue }
@@ -76,7 +97,8 @@ fn Painter.paint(self, siblings: [Node], backdrop: Pixel) -> Pixel {
     while end < siblings.size and siblings[end].clipped { end += 1 }
     passes_through = node.kind is :group and (node.blend else :pass_through) is :pass_through
     if passes_through and end == at + 1 {
-      result = result.toward(@paint(node.layers, result), @strength(node))
+      painted = @under_mask_of(node).paint(node.layers, result)
+      result = @picture((index, spot) => result[index].toward(painted[index], spot.strength(node)))
     } else {
       result = @paint_isolated(node, siblings[at + 1..end], result)
     }
@@ -85,36 +107,60 @@ fn Painter.paint(self, siblings: [Node], backdrop: Pixel) -> Pixel {
   result
 }
 
-fn Painter.paint_isolated(self, node: Node, clipped: [Node], backdrop: Pixel) -> Pixel {
+fn Painter.paint_isolated(self, node: Node, clipped: [Node], backdrop: Picture) -> Picture {
   var own = @artwork(node)
   if node.kind is :adjustment {
-    darker = Pixel { ..backdrop, shade: backdrop.shade * backdrop.gray() }
-    return backdrop.toward(darker, own.alpha * @strength(node))
+    changed = @under_mask_of(node).adjust(node.bounds, backdrop)
+    return @picture(
+      (at, spot) => backdrop[at].toward(changed[at], own[at].alpha * spot.strength(node))
+    )
   }
 
   for upper in clipped {
-    if upper.visible {
-      own = @paint_isolated(upper, [], Pixel { shade: own.gray(), alpha: 1.0 }).times(own.alpha)
+    if not upper.visible { continue }
+
+    solid = own.map(pixel => Pixel { shade: pixel.gray(), alpha: 1.0 })
+    look: Look = if upper.kind is :group { :darken } else { @look }  // Those don't blur yet.
+    painted = Painter { ..@under_mask_of(node), look }.paint_isolated(upper, [], solid)
+    own = @picture((at, _) => painted[at].times(own[at].alpha))
+  }
+
+  @picture((at, spot) => own[at].times(spot.strength(node)).over(backdrop[at], node.blend))
+}
+
+// The blur is the widest that README.md allows: each pixel becomes the mean of all that it may
+// read.
+fn Painter.adjust(self, bounds: Bounds?, backdrop: Picture) -> Picture {
+  if @look is :darken {
+    return backdrop.map(pixel => Pixel { ..pixel, shade: pixel.shade * pixel.gray() })
+  }
+
+  var mean = Pixel {}, count = 0.0
+  for at, spot in @spots {
+    if spot.is_within(bounds) and @masks.all(mask => spot.is_within(mask)) {
+      count += 1.0
+      mean = mean.toward(backdrop[at], 1.0 / count)
     }
   }
 
-  own.times(@strength(node)).over(backdrop, node.blend)
+  List.filled(@spots.size, mean)
 }
 
-// What the creator's editor shows at this pixel.
-fn Painter.paint_handoff(self, made: Handoff, source: [Node]) -> Pixel {
-  var result = Pixel {}
+// What the creator's editor shows.
+fn Painter.paint_handoff(self, made: Handoff, source: [Node]) -> Picture {
+  var result = @blank()
   for layer in made.document.layers {
-    if not @is_within(layer.bounds) { continue }
-
     own = match made.renders.first_where(render => render.id == layer.id) {
-      some(render) => Painter { ..self, showing: render.layers }.paint(source, Pixel {})
+      some(render) => Painter { ..self, showing: render.layers }.paint(source, @blank())
       none => @artwork(
         visible_layers(source).first_where(node => node.id == layer.id) else panic("no such layer")
       )
     }
 
-    result = own.times(layer.opacity).over(result, layer.blend)
+    result = @picture((at, spot) => {
+      if not spot.is_within(layer.bounds) { return result[at] }
+      own[at].times(layer.opacity).over(result[at], layer.blend)
+    })
   }
 
   result
@@ -132,12 +178,8 @@ fn visible_layers(siblings: [Node]) -> List<Node> {
 }
 
 // Returns false if the design is refused.
-fn expect_same_picture(seed: u64, is_text_first: Bool) -> Bool {
-  source = sketch.random_design(seed, 2 + Int(seed % 11))
-  target = Editor {
-    max_layers: 1 + Int(seed % 7),
-    blends: if seed % 3 == 0 { [] } else { [:multiply] },
-  }
+fn expect_same_picture(source: Design, seed: Int, look: Look, is_text_first: Bool = false) -> Bool {
+  target = Editor { max_layers: 1 + seed % 7, blends: if seed % 3 == 0 { [] } else { [:multiply] } }
 
   // The proofs begin after the JSON is read and end before it's written, so both are included here.
   flat = stack.flatten(design.parse(json.encode_deep(source)))
@@ -156,14 +198,17 @@ fn expect_same_picture(seed: u64, is_text_first: Bool) -> Bool {
   expect made.document.layers.size <= target.max_layers
   expect made.document.layers.all(layer => layer.blend is :normal or target.blends.has(layer.blend))
 
+  var spots = List<Spot>()
   for x in 0..source.canvas.width {
-    for y in 0..source.canvas.height {
-      painter = Painter { x, y, showing: visible }
-      before = painter.paint(source.layers, Pixel {})
-      after = painter.paint_handoff(made, source.layers)
-      error = (before.shade - after.shade).abs() + (before.alpha - after.alpha).abs()
-      if not (error < 1e-9) { panic("seed {seed} differs at {x}, {y}") }
-    }
+    for y in 0..source.canvas.height { spots.push(Spot { x, y }) }
+  }
+
+  painter = Painter { spots, look, showing: visible }
+  before = painter.paint(source.layers, painter.blank())
+  after = painter.paint_handoff(made, source.layers)
+  for at, spot in spots {
+    error = (before[at].shade - after[at].shade).abs() + (before[at].alpha - after[at].alpha).abs()
+    if not (error < 1e-9) { panic("seed {seed} differs at {spot.x}, {spot.y}") }
   }
 
   true
@@ -173,7 +218,18 @@ test "the handoff has each visible layer once, and looks the same as the design"
   is_text_first = each(false, true)
   var fitted = 0
   for seed in 0..20_000 {
-    if expect_same_picture(u64(seed), is_text_first) { fitted += 1 }
+    source = sketch.random_design(u64(seed), 2 + seed % 11)
+    if expect_same_picture(source, seed, :darken, is_text_first) { fitted += 1 }
+  }
+
+  expect fitted > 12_000
+}
+
+test "the handoff looks the same even if every adjustment is a blur" {
+  var fitted = 0
+  for seed in 0..20_000 {
+    source = sketch.random_adjusted_design(u64(seed), 2 + seed % 11)
+    if expect_same_picture(source, seed, :blur) { fitted += 1 }
   }
 
   expect fitted > 12_000

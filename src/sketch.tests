@@ -38,11 +38,21 @@ pub fn required(node: Node) -> Node { Node { ..node, required: true } }
 // many overlaps and ties. `busyness` is the chance that a node has each feature.
 pub fn random_design(seed: u64, layer_count: Int) -> Design {
   var rng = random.new(seed)
-  var sketcher = Sketcher { busyness: 0.3 * rng.float(), rng }
-  Design { canvas: Canvas { width: 6, height: 2 }, layers: sketcher.siblings(layer_count) }
+  busyness = 0.3 * rng.float()
+  Sketcher { rng, busyness, adjustment_share: busyness / 2.0 }.design(layer_count)
 }
 
-data Sketcher { rng: Rng, busyness: F64, nodes_made: Int = 0 }
+// The same, but with enough adjustments that they often meet opaque layers and each other.
+pub fn random_adjusted_design(seed: u64, layer_count: Int) -> Design {
+  var rng = random.new(seed)
+  Sketcher { busyness: 0.3 * rng.float(), adjustment_share: 0.25, rng }.design(layer_count)
+}
+
+data Sketcher { rng: Rng, busyness: F64, adjustment_share: F64, nodes_made: Int = 0 }
+
+fn Sketcher.design(take self, layer_count: Int) -> Design {
+  Design { canvas: Canvas { width: 6, height: 2 }, layers: @siblings(layer_count) }
+}
 
 fn Sketcher.siblings(edit self, layer_count: Int) -> List<Node> {
   var nodes = List<Node>(), left = layer_count, has_base = false
@@ -64,7 +74,7 @@ fn Sketcher.siblings(edit self, layer_count: Int) -> List<Node> {
 }
 
 fn Sketcher.layer(edit self, id: Str) -> Node {
-  if @rng.chance(@busyness / 2.0) {
+  if @rng.chance(@adjustment_share) {
     return Node { ..adjustment(id), bounds: if @rng.chance(0.7) { @bounds() } else { none } }
   }
 

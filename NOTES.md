@@ -40,6 +40,9 @@
 - Opaque layers, alone or side by side, keep an effect from what they hide. One doesn't count if it
   or a group around it has a blend, is clipped, or has an opacity or a mask that the effect isn't
   under too.
+- Any adjustment may be a blur. So an opaque layer hides nothing, from any effect, if an adjustment
+  above it overlaps it and also covers a pixel outside it. Only pixels on the canvas, within masks and
+  clipping bases, count, and only an adjustment that no group or clipping keeps from the layer.
 - Layers that overlap inside a group with an opacity or a mask are fused. The group's other layers
   stay apart, and each takes on its opacity or mask.
 - A group with a blend other than `normal` or `pass_through` is fused whole. So is a layer with such

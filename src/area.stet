@@ -72,6 +72,19 @@ pub fn Area.covers(self, other: Area) -> Bool {
   @intersection(other) == other
 }
 
+// Whether this area is partly on the other and partly off it.
+pub fn Area.straddles(self, other: Area) -> Bool {
+  claim result
+    == ((any x: Int, y: Int { @has_pixel(x, y) and other.has_pixel(x, y) })
+      and any x: Int, y: Int { @has_pixel(x, y) and not other.has_pixel(x, y) })
+
+  prove not @overlaps(other)
+    or other.covers(self)
+    or (@has_pixel(@left, @top) and not other.has_pixel(@left, @top))
+    or (@has_pixel(@right - 1, @bottom - 1) and not other.has_pixel(@right - 1, @bottom - 1))
+  @overlaps(other) and not other.covers(self)
+}
+
 pub spec fn Area.shows_through(self, covers: [Area], x: Int, y: Int) -> Bool {
   @has_pixel(x, y) and every cover in covers { not cover.has_pixel(x, y) }
 }

@@ -2,7 +2,7 @@
 // use. Like visibility.stet, this doesn't use the code that flattens a design.
 import ./design { Design, Node }
 import ./stack { Action }
-import ./visibility { Surroundings, base_of, visible_below, visible_in, visible_on }
+import ./visibility { Surroundings, base_of, shows, visible_below, visible_in, visible_on }
 
 // The numbers are positions among the visible layers, and mean what they do in a Stack.
 pub spec type Feature =
@@ -14,6 +14,24 @@ pub spec type Feature =
 pub spec data Site { around: Surroundings, floor: Int, start: Int }
 
 pub spec fn is_in_design(feature: Feature, source: Design) -> Bool {
+  is_declared(feature, source) and not (feature is :solid(layer) and is_softened(layer, source))
+}
+
+// An adjustment that reaches down to this layer covers a pixel of it, and also one outside it.
+pub spec fn is_softened(layer: Int, source: Design) -> Bool {
+  visible = visibility.visible_layers(source)
+  any floor: Int, start: Int, end: Int {
+    is_declared(:effect(:adjust, floor, start, end), source)
+      and floor <= layer < start
+      and (any x: Int, y: Int { shows(visible, start, x, y) and shows(visible, layer, x, y) })
+      and any x: Int, y: Int {
+        shows(visible, start, x, y) and not shows(visible, layer, x, y)
+      }
+  }
+}
+
+// This takes each opaque layer at its word, whatever lies over it.
+pub spec fn is_declared(feature: Feature, source: Design) -> Bool {
   site = Site { around: Surroundings { window: source.canvas.area() }, floor: 0, start: 0 }
   is_below(feature, source.layers, source.layers.size, site)
 }

@@ -133,13 +133,31 @@ fn Judge.find_all(self, is_wanted: fn(Leaf) -> Bool) -> List<Int> {
   List.filled_by(@leaves.size, layer => layer).filter(layer => is_wanted(@leaves[layer]))
 }
 
+// Whether no group or clipping keeps the upper layer, if it's an adjustment, from the lower one.
+fn Leaf.can_adjust(self, lower: Leaf) -> Bool {
+  own = @path[@path.size - 1]
+  @node.kind is :adjustment
+    and (not own.node.clipped or lower.is_in_or_on(own.base))
+    and @path[..@path.size - 1].all(step => not step.is_isolated() or lower.is_in(step.node))
+}
+
+fn Judge.is_softened(self, layer: Int) -> Bool {
+  leaf = @leaves[layer]
+  @leaves[layer + 1..].any(upper => {
+    upper.can_adjust(leaf)
+      and upper.pixels.any(pixel => leaf.pixels.has(pixel))
+      and upper.pixels.any(pixel => not leaf.pixels.has(pixel))
+  })
+}
+
 // Whether the upper layer, as one of these members, lies on the lower with nothing solid between.
 fn Judge.lies_on(self, upper: Int, lower: Int, members: [Int]) -> Bool {
   lower < members[0] and @leaves[upper].pixels.any(pixel => {
-    @leaves[lower].pixels.has(pixel)
-      and not @leaves[lower + 1..members[0]].any(
-        leaf => leaf.is_solid_under(@leaves[upper]) and leaf.pixels.has(pixel)
-      )
+    @leaves[lower].pixels.has(pixel) and not any between in lower + 1..members[0] {
+      @leaves[between].is_solid_under(@leaves[upper])
+        and @leaves[between].pixels.has(pixel)
+        and not @is_softened(between)
+    }
   })
 }
 

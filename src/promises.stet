@@ -7,7 +7,7 @@ import ./features
 import ./guarantees
 import ./handoff { Handoff }
 import ./stack { Action, Effect, Layer, Stack }
-import ./visibility
+import ./visibility { shows }
 
 part proofs/promises
 
@@ -49,10 +49,6 @@ spec fn no_other_is_listed(visible: [Layer], hidden: [Text], made: Handoff) -> B
       not hidden.has(id) and any layer in visible { layer.id == id }
     }
   }
-}
-
-spec fn shows(visible: [Layer], position: Int, x: Int, y: Int) -> Bool {
-  0 <= position < visible.size and visible[position].area.has_pixel(x, y)
 }
 
 spec fn overlaps_keep_their_order(visible: [Layer], made: Handoff) -> Bool {

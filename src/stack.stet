@@ -141,7 +141,50 @@ pub fn flatten(design: Design) -> Stack {
 
   var stack = Stack {}
   stack.add_siblings(design.layers, Setting { window: design.canvas.area() })
+  prove every layer: Int {
+    stack.is_softened(layer) == features.is_softened(layer, design)
+  } by {
+    softens_alike(stack, design, layer)
+  }
+
+  stack.drop_softened_solids()
   stack
+}
+
+// Any adjustment may be a blur, which makes a layer's edge translucent if it reads past that edge.
+fn Stack.drop_softened_solids(edit self) {
+  claim identical(self, Stack { ..old self, solids: @solids })
+  claim every layer: Int {
+    @has(:solid(layer)) == ((old self).has(:solid(layer)) and not (old self).is_softened(layer))
+  }
+
+  for effect in @effects {
+    if effect.action is not :adjust { continue }
+
+    blur = @layers[effect.start].area
+    @solids.retain(solid => {
+      not (effect.floor <= solid < effect.start and blur.straddles(@layers[solid].area))
+    })
+  }
+}
+
+spec fn Stack.is_softened(self, layer: Int) -> Bool {
+  any effect in @effects {
+    effect.action is :adjust
+      and effect.floor <= layer < effect.start
+      and @layers.get(effect.start) is some(blur)
+      and blur.area.straddles(@layers[layer].area)
+  }
+}
+
+proof fn softens_alike(stack: Stack, design: Design, layer: Int) {
+  require identical(stack.layers, visibility.visible_layers(design))
+  require every feature: Feature { stack.has(feature) == features.is_declared(feature, design) }
+  claim stack.is_softened(layer) == features.is_softened(layer, design)
+
+  prove every effect in stack.effects {
+    features.is_declared(:effect(effect.action, effect.floor, effect.start, effect.end), design)
+  }
 }
 
 spec fn Setting.around(self) -> Surroundings {

@@ -20,6 +20,10 @@ pub spec fn visible_layers(source: Design) -> [Layer] {
 
 pub spec fn hidden_ids(source: Design) -> [Text] { hidden_below(source.layers, source.layers.size) }
 
+pub spec fn shows(visible: [Layer], position: Int, x: Int, y: Int) -> Bool {
+  0 <= position < visible.size and visible[position].area.has_pixel(x, y)
+}
+
 // The position of what this node is clipped to, or else its own.
 pub spec fn base_of(siblings: [Node], at: Int) -> Int {
   claim 0 <= result <= max(at, 0)

@@ -577,3 +577,22 @@ test "one pixel past a photo's edge softens it, but not if that's off the canvas
   input = on_canvas(100, 40, [background(100), blended(:normal, left), blended(:normal, right)])
   with_tool(() => { expect run_command("-", input) == CommandResult { stdout } })
 }
+
+test "a light beside a face is rendered with the blur that spreads it onto the face"
+    with scenarios {
+  rim = clipped(group("rim", [placed(shape("light"), 0, 20, 0, 10, 40), blur()]))
+  stdout = """
+    Fitted 3 visible layers into 1, with 0 still editable.
+
+    Layers, from the top:
+    render-1  render of face, light, blur
+
+    Editability lost:
+    face   priority 0  fused: "rim" is clipped onto "face"
+    light  priority 0  fused: "blur" adjusts "light"
+    blur   priority 0  fused: "blur" adjusts "light"
+
+    """
+  input = on_canvas(40, 40, [placed(image("face"), 0, 0, 0, 20, 40), rim])
+  with_tool(() => { expect run_command("-", input) == CommandResult { stdout } })
+}

@@ -120,8 +120,10 @@ fn Painter.paint_isolated(self, node: Node, clipped: [Node], backdrop: Picture) 
     if not upper.visible { continue }
 
     solid = own.map(pixel => Pixel { shade: pixel.gray(), alpha: 1.0 })
-    look: Look = if upper.kind is :group { :darken } else { @look }  // Those don't blur yet.
-    painted = Painter { ..@under_mask_of(node), look }.paint_isolated(upper, [], solid)
+
+    // A clipped group is painted by itself, and only then meets the base and its mask.
+    painter = if upper.kind is :group { copy self } else { @under_mask_of(node) }
+    painted = painter.paint_isolated(upper, [], solid)
     own = @picture((at, _) => painted[at].times(own[at].alpha))
   }
 
@@ -226,9 +228,10 @@ test "the handoff has each visible layer once, and looks the same as the design"
 }
 
 test "the handoff looks the same even if every adjustment is a blur" {
+  clipping_share = each(0.1, 0.6)
   var fitted = 0
   for seed in 0..20_000 {
-    source = sketch.random_adjusted_design(u64(seed), 2 + seed % 11)
+    source = sketch.random_adjusted_design(u64(seed), 2 + seed % 11, clipping_share)
     if expect_same_picture(source, seed, :blur) { fitted += 1 }
   }
 

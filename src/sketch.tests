@@ -39,16 +39,25 @@ pub fn required(node: Node) -> Node { Node { ..node, required: true } }
 pub fn random_design(seed: u64, layer_count: Int) -> Design {
   var rng = random.new(seed)
   busyness = 0.3 * rng.float()
-  Sketcher { rng, busyness, adjustment_share: busyness / 2.0 }.design(layer_count)
+  Sketcher { rng, busyness, adjustment_share: busyness / 2.0, clipping_share: busyness }.design(
+    layer_count
+  )
 }
 
-// The same, but with enough adjustments that they often meet opaque layers and each other.
-pub fn random_adjusted_design(seed: u64, layer_count: Int) -> Design {
+// The same, but with enough adjustments that they often meet opaque layers and clipped groups.
+pub fn random_adjusted_design(seed: u64, layer_count: Int, clipping_share: F64) -> Design {
   var rng = random.new(seed)
-  Sketcher { busyness: 0.3 * rng.float(), adjustment_share: 0.25, rng }.design(layer_count)
+  busyness = 0.3 * rng.float()
+  Sketcher { rng, busyness, adjustment_share: 0.25, clipping_share }.design(layer_count)
 }
 
-data Sketcher { rng: Rng, busyness: F64, adjustment_share: F64, nodes_made: Int = 0 }
+data Sketcher {
+  rng: Rng,
+  busyness: F64,
+  adjustment_share: F64,
+  clipping_share: F64,
+  nodes_made: Int = 0,
+}
 
 fn Sketcher.design(take self, layer_count: Int) -> Design {
   Design { canvas: Canvas { width: 6, height: 2 }, layers: @siblings(layer_count) }
@@ -65,7 +74,7 @@ fn Sketcher.siblings(edit self, layer_count: Int) -> List<Node> {
 
     var node = if is_group { group(id, @siblings(used)) } else { @layer(id) }
     @decorate(edit node)
-    node.clipped = has_base and @rng.chance(@busyness)
+    node.clipped = has_base and @rng.chance(@clipping_share)
     if not node.clipped { has_base = node.kind is not :adjustment }
     nodes.push(node)
   }

@@ -43,6 +43,8 @@
 - Any adjustment may be a blur. So an opaque layer hides nothing, from any effect, if an adjustment
   above it overlaps it and also covers a pixel outside it. Only pixels on the canvas, within masks and
   clipping bases, count, and only an adjustment that no group or clipping keeps from the layer.
+- Inside a clipped group, an adjustment acts on the layers under its bounds, even where they lie
+  outside the group's base. Masks, and clipping within the group, still count.
 - Layers that overlap inside a group with an opacity or a mask are fused. The group's other layers
   stay apart, and each takes on its opacity or mask.
 - A group with a blend other than `normal` or `pass_through` is fused whole. So is a layer with such

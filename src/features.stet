@@ -69,9 +69,8 @@ pub spec fn is_in_clipped(feature: Feature, base: Node, clipped: [Node], site: S
 
   last = clipped[clipped.size - 1]
   beneath = clipped[..clipped.size - 1]
-  window = visibility.box_around(visible_in(base, site.around))
   own = Site {
-    around: Surroundings { ..site.around, window, is_clipped: true },
+    around: site.around.of_clipped(last, visible_in(base, site.around)),
     floor: site.start,
     start: site.start + visible_on(base, beneath, site.around).size,
   }

@@ -15,6 +15,7 @@ pub data Leaf { path: List<Step>, node: Node, pixels: List<Pixel> }
 pub data Tie { upper: Int, lower: Int, blend: Blend? = none, members: List<Int> = [] }
 
 pub data Judge {
+  canvas: List<Pixel> = [],
   leaves: List<Leaf> = [],
   overlaps: List<(Int, Int)> = [],  // The upper layer comes first.
   backdrops: List<Tie> = [],
@@ -22,13 +23,13 @@ pub data Judge {
 }
 
 pub fn judge_of(source: Design) -> Judge {
-  var canvas = List<Pixel>(), judge = Judge {}
+  var judge = Judge {}
   for x in 0..source.canvas.width {
-    for y in 0..source.canvas.height { canvas.push((Int(x), Int(y))) }
+    for y in 0..source.canvas.height { judge.canvas.push((Int(x), Int(y))) }
   }
 
   for path in visible_paths(source.layers, []) {
-    pixels = canvas.filter(pixel => path.all(step => judge.lets_through(step, pixel)))
+    pixels = judge.pixels_of(path, unclipped_steps: 0)
     judge.leaves.push(Leaf { path, node: path[path.size - 1].node, pixels })
   }
 
@@ -85,20 +86,29 @@ fn visible_paths(siblings: [Node], outer: [Step]) -> List<List<Step>> {
   paths
 }
 
-fn Judge.lets_through(self, step: Step, pixel: Pixel) -> Bool {
-  if not (is_within(step.node.bounds, pixel) and is_within(step.node.mask?.bounds, pixel)) {
-    return false
+// Where the layer at the end of this path shows, if its first steps aren't clipped to their bases.
+fn Judge.pixels_of(self, path: [Step], unclipped_steps: Int) -> List<Pixel> {
+  var pixels = copy @canvas
+  for depth, step in path {
+    pixels.retain(
+      pixel => is_within(step.node.bounds, pixel) and is_within(step.node.mask?.bounds, pixel)
+    )
+    if depth < unclipped_steps or not step.node.clipped { continue }
+
+    // What's clipped to a group may show anywhere in the rectangle around that group's layers.
+    base = @leaves.filter(leaf => leaf.is_in(step.base)).flat_map(leaf => {
+      if unclipped_steps == 0 { copy leaf.pixels } else { @pixels_of(leaf.path, unclipped_steps) }
+    })
+
+    pixels.retain(((x, y)) => {
+      base.any(other => other.0 <= x)
+        and base.any(other => other.0 >= x)
+        and base.any(other => other.1 <= y)
+        and base.any(other => other.1 >= y)
+    })
   }
 
-  if not step.node.clipped { return true }
-
-  // What's clipped to a group may show anywhere in the rectangle around that group's layers.
-  (x, y) = pixel
-  base = @leaves.filter(leaf => leaf.is_in(step.base)).flat_map(leaf => copy leaf.pixels)
-  base.any(other => other.0 <= x)
-    and base.any(other => other.0 >= x)
-    and base.any(other => other.1 <= y)
-    and base.any(other => other.1 >= y)
+  pixels
 }
 
 fn is_within(bounds: Bounds?, pixel: Pixel) -> Bool {
@@ -161,6 +171,16 @@ fn Judge.lies_on(self, upper: Int, lower: Int, members: [Int]) -> Bool {
   })
 }
 
+// Whether an adjustment in a clipped group has the lower layer under its bounds, on the base or
+// not.
+fn Judge.reads_in_clipped_group(self, upper: Leaf, lower: Leaf) -> Bool {
+  groups = upper.path[..upper.path.size - 1]
+  upper.can_adjust(lower)
+    and groups.any(step => step.node.clipped)
+    and @pixels_of(upper.path, groups.size)
+      .any(pixel => @pixels_of(lower.path, groups.count(step => lower.is_in(step.node))).has(pixel))
+}
+
 fn Judge.add_pair(edit self, upper: Int, lower: Int) {
   top = copy @leaves[upper]
   bottom = copy @leaves[lower]
@@ -168,6 +188,8 @@ fn Judge.add_pair(edit self, upper: Int, lower: Int) {
   if do_overlap { @overlaps.push((upper, lower)) }
 
   tie = Tie { upper, lower }
+  if @reads_in_clipped_group(top, bottom) { @backdrops.push(tie) }
+
   for depth, step in top.path {
     if do_overlap and is_faded(step.node) and bottom.is_in(step.node) { @groupings.push(tie) }
     if step.node.clipped and bottom.is_in_or_on(step.base) {

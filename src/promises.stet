@@ -72,9 +72,10 @@ spec fn effects_keep_their_backdrops(source: Design, editor: Editor, made: Hando
   every action: Action, floor: Int, start: Int, end: Int, upper: Int, lower: Int, x: Int, y: Int {
     if features.is_in_design(:effect(action, floor, start, end), source)
         and floor <= lower < start <= upper < end
-        and shows(visible, upper, x, y)
-        and shows(visible, lower, x, y)
-        and not is_shielded(source, lower, start, x, y) {
+        and ((shows(visible, upper, x, y)
+            and shows(visible, lower, x, y)
+            and not is_shielded(source, lower, start, x, y))
+          or (action is :adjust and visibility.meet_in_clipped_group(visible, upper, lower))) {
       are_fused(made, visible[upper].id, visible[lower].id)
         or ((action is :blend(blend) and editor.blends.has(blend))
           and floor == 0

@@ -16,6 +16,10 @@ pub data Layer {
   is_required: Bool,
   area: Area,  // This is where it can show, given the canvas, masks and clipping.
 
+  // For each clipped group around it, from the outermost: its area as that group is painted, before
+  // the group meets its base.
+  unclipped: List<Area>,
+
   // These three include what the layer's groups do to it.
   opacity: F64,
   is_masked: Bool,
@@ -42,6 +46,7 @@ pub data Stack {
 // What a node inherits from the groups around it.
 data Setting {
   window: Area,
+  unclipped: List<Area> = [],
   floor: Size = 0,
   opacity: F64 = 1.0,
   is_masked: Bool = false,
@@ -55,6 +60,12 @@ pub fn Layer.can_stay_editable(self) -> Bool {
   not @is_clipped and @kind is not :adjustment and (not @is_masked or @kind is :image)
 }
 
+// A blur in a clipped group can spread onto the base what lies beside it. The lower layer has to be
+// one that this adjustment reaches down to.
+fn Layer.reads_unclipped(self, lower: Layer) -> Bool {
+  @unclipped.last() is some(own) and own.overlaps(lower.unclipped[@unclipped.size - 1])
+}
+
 spec fn Stack.shows(self, layer: Int, x: Int, y: Int) -> Bool {
   0 <= layer < @layers.size and @layers[layer].area.has_pixel(x, y)
 }
@@ -63,9 +74,15 @@ pub spec fn Stack.share_a_pixel(self, first: Int, second: Int) -> Bool {
   any x: Int, y: Int { @shows(first, x, y) and @shows(second, x, y) }
 }
 
-// At some pixel, the effect's upper layer is over the lower one, with nothing solid in between.
 pub spec fn Stack.blends_into(self, effect: Effect, upper: Int, lower: Int) -> Bool {
-  effect.floor <= lower < effect.start <= upper < effect.end and any x: Int, y: Int {
+  effect.floor <= lower < effect.start <= upper < effect.end
+    and (@lies_on(effect, upper, lower)
+      or (effect.action is :adjust and visibility.meet_in_clipped_group(@layers, upper, lower)))
+}
+
+// At some pixel, the effect's upper layer is over the lower one, with nothing solid in between.
+spec fn Stack.lies_on(self, effect: Effect, upper: Int, lower: Int) -> Bool {
+  any x: Int, y: Int {
     @shows(upper, x, y) and @shows(lower, x, y) and every solid in @solids {
       not (lower < solid < effect.start and @shows(solid, x, y))
         or any fade in @fades { fade.start <= solid < fade.end <= effect.start }
@@ -89,6 +106,7 @@ pub fn Stack.acts_on(self, effect: Effect, upper: Int, lower: Int) -> Bool {
   claim result == @blends_into(effect, upper, lower)
 
   if not (effect.floor <= lower < effect.start <= upper < effect.end) { return false }
+  if effect.action is :adjust and @layers[upper].reads_unclipped(@layers[lower]) { return true }
 
   common = @layers[upper].area.intersection(@layers[lower].area)
   not common.is_empty() and not @hides(common, lower, effect.start)
@@ -190,6 +208,7 @@ proof fn softens_alike(stack: Stack, design: Design, layer: Int) {
 spec fn Setting.around(self) -> Surroundings {
   Surroundings {
     window: @window,
+    unclipped: @unclipped,
     opacity: @opacity,
     is_masked: @is_masked,
     is_clipped: @is_clipped,
@@ -242,7 +261,7 @@ fn Stack.add_base(edit self, base: Node, clipped: [Node], setting: Setting) {
   start = @layers.size
   @add_node(base, setting, is_in_clipping: not clipped.is_empty())
 
-  window = hull_of(@layers[start..])
+  on_base = setting.clipped_to(@layers[start..], floor: start)
   for at, node in clipped {
     invariant identical(@layers, old @layers + visible_on(base, clipped[..at], setting.around()))
     invariant every feature: Feature {
@@ -258,11 +277,12 @@ fn Stack.add_base(edit self, base: Node, clipped: [Node], setting: Setting) {
     }
 
     first = @layers.size
-    @add_node(
-      node,
-      Setting { ..setting, window, floor: start, is_clipped: true },
-      is_in_clipping: true,
-    )
+    var inner = copy on_base
+    if node.kind is :group {
+      inner.unclipped.push(setting.unclipped.last() else setting.window)
+    }
+
+    @add_node(node, inner, is_in_clipping: true)
     @add_effect(node, :clip, floor: start, start: first)
   }
 
@@ -271,11 +291,26 @@ fn Stack.add_base(edit self, base: Node, clipped: [Node], setting: Setting) {
   }
 }
 
-fn hull_of(layers: [Layer]) -> Area {
-  claim result == visibility.box_around(layers)
+fn Setting.clipped_to(self, base: [Layer], floor: Size) -> Setting {
+  claim identical(result.around(), @around().on_base(base)) and result.floor == floor
+
+  Setting {
+    ..self,
+    window: hull_of(base.map(layer => layer.area)),
+    unclipped: List.filled_by(
+      @unclipped.size,
+      depth => hull_of(base.map(layer => layer.unclipped[depth])),
+    ),
+    floor,
+    is_clipped: true,
+  }
+}
+
+fn hull_of(areas: [Area]) -> Area {
+  claim result == visibility.box_around(areas)
 
   var hull = area.nowhere
-  for layer in layers { hull = hull.hull(layer.area) }
+  for part in areas { hull = hull.hull(part) }
 
   hull
 }
@@ -309,17 +344,22 @@ fn Stack.add_node(edit self, node: Node, outer: Setting, is_in_clipping: Bool) {
 }
 
 fn Setting.inside(self, node: Node) -> Setting {
-  var window = @window
-  if node.bounds is some(bounds) { window = window.intersection(bounds.area()) }
-  if node.mask?.bounds is some(bounds) { window = window.intersection(bounds.area()) }
+  claim identical(result.around(), @around().within(node)) and result.floor == @floor
 
   Setting {
     ..self,
-    window,
+    window: crop(@window, node),
+    unclipped: @unclipped.map(window => crop(window, node)),
     opacity: @opacity * node.opacity,
     is_masked: @is_masked or node.mask is not none,
     is_blended: @is_blended or node.blend_mode().mixes(),
   }
+}
+
+fn crop(take window: Area, node: Node) -> Area {
+  if node.bounds is some(bounds) { window = window.intersection(bounds.area()) }
+  if node.mask?.bounds is some(bounds) { window = window.intersection(bounds.area()) }
+  window
 }
 
 fn Stack.add_layer(edit self, node: Node, setting: Setting) {
@@ -332,6 +372,7 @@ fn Stack.add_layer(edit self, node: Node, setting: Setting) {
     priority: node.priority,
     is_required: node.required,
     area: setting.window,
+    unclipped: setting.unclipped,
     opacity: setting.opacity,
     is_masked: setting.is_masked,
     is_clipped: setting.is_clipped,

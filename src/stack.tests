@@ -81,14 +81,51 @@ test "an adjustment softens nothing beyond its mask, its base or its group" {
   expect stays_solid([image("face"), clipped(wide)])
 }
 
+// Whether the top layer acts on the light. A face from 0 to 20 lies beneath all of these.
+fn reads_light(above_face: [Node]) -> Bool {
+  face: List<Node> = [image("face", 0, 20)]
+  stack = flatten(design_of(face + above_face))
+  light = stack.layers.find_where(layer => layer.id == "light") else panic("there's a light")
+  stack.effects.any(effect => stack.acts_on(effect, stack.layers.size - 1, light))
+}
+
+fn rim(layers: [Node]) -> Node { clipped(group("rim", layers)) }
+
+test "in a clipped group, an adjustment acts on what's under its bounds, on the base or off it" {
+  light = image("light", 30, 40)
+  expect reads_light([rim([light, each(blur(0, 31), blur(35, 50), group("g", [blur(0, 40)]))])])
+  expect reads_light([rim([light, clipped(blur(0, 40))])])
+  expect reads_light([rim([image("card", 30, 40), clipped(group("g", [light])), blur(0, 40)])])
+}
+
+test "it still acts on nothing beyond its bounds, its mask, the canvas or a layer's own base" {
+  light = image("light", 30, 40)
+  expect not reads_light([rim([light, each(blur(0, 30), masked(blur(0, 40), strip(0, 30)))])])
+  expect not reads_light([rim([image("light", -10, 0), blur(-10, 40)])])
+  expect not reads_light([rim([image("card", 0, 20), clipped(light), blur(0, 40)])])
+}
+
+test "what's off the base is there only for an adjustment in the same clipped group" {
+  light = image("light", 30, 40)
+  expect not reads_light([rim([light]), each(blur(0, 40), clipped(blur(0, 40)))])
+  expect not reads_light([clipped(light), clipped(blur(0, 40))])
+  expect not reads_light([rim([light, blended(:multiply, image("shade"))])])
+}
+
 test "a mask spoils text for editing, but not an image" {
   stack = flatten(design_of([masked(group("g", [image("a"), text("b")])), text("c")]))
   expect stack.layers.map(layer => layer.can_stay_editable()) == [true, false, true]
 }
 
 test "in larger designs too, layers overlap and act on each other just where the judge says" {
+  is_adjusted = each(false, true)
   for seed in 0..3_000 {
-    source = sketch.random_design(u64(seed), 14)
+    source = if is_adjusted {
+      sketch.random_adjusted_design(u64(seed), 14, 0.6)
+    } else {
+      sketch.random_design(u64(seed), 14)
+    }
+
     stack = flatten(source)
     rules = judge.judge_of(source)
     expect stack.layers.map(layer => layer.id) == rules.leaves.map(leaf => leaf.node.id)

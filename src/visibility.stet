@@ -7,6 +7,7 @@ import ./stack { Layer }
 // What the canvas, the groups around a node and its clipping do to it.
 pub data Surroundings {
   window: Area,
+  unclipped: List<Area> = [],  // The window inside each clipped group, from the outermost.
   opacity: F64 = 1.0,
   is_masked: Bool = false,
   is_clipped: Bool = false,
@@ -22,6 +23,16 @@ pub spec fn hidden_ids(source: Design) -> [Text] { hidden_below(source.layers, s
 
 pub spec fn shows(visible: [Layer], position: Int, x: Int, y: Int) -> Bool {
   0 <= position < visible.size and visible[position].area.has_pixel(x, y)
+}
+
+// They share a pixel as the innermost clipped group around the upper one is painted.
+pub spec fn meet_in_clipped_group(visible: [Layer], upper: Int, lower: Int) -> Bool {
+  top = visible.get(upper) else return false
+  bottom = visible.get(lower) else return false
+  depth = top.unclipped.size - 1
+  0 <= depth < bottom.unclipped.size and any x: Int, y: Int {
+    top.unclipped[depth].has_pixel(x, y) and bottom.unclipped[depth].has_pixel(x, y)
+  }
 }
 
 // The position of what this node is clipped to, or else its own.
@@ -43,8 +54,7 @@ pub spec fn visible_below(siblings: [Node], end: Int, around: Surroundings) -> [
   own = if base == end - 1 {
     visible_in(node, around)
   } else if siblings[base].visible {
-    window = box_around(visible_in(siblings[base], around))
-    visible_in(node, Surroundings { ..around, window, is_clipped: true })
+    visible_in(node, around.of_clipped(node, visible_in(siblings[base], around)))
   } else {
     []
   }
@@ -67,6 +77,7 @@ pub spec fn visible_in(node: Node, around: Surroundings) -> [Layer] {
       priority: node.priority,
       is_required: node.required,
       area: inner.window,
+      unclipped: inner.unclipped,
       opacity: inner.opacity,
       is_masked: inner.is_masked,
       is_clipped: inner.is_clipped,
@@ -77,6 +88,7 @@ pub spec fn visible_in(node: Node, around: Surroundings) -> [Layer] {
 pub spec fn Surroundings.within(self, node: Node) -> Surroundings {
   Surroundings {
     window: cropped(cropped(@window, node.bounds), node.mask?.bounds),
+    unclipped: @unclipped.map(window => cropped(cropped(window, node.bounds), node.mask?.bounds)),
     opacity: @opacity * node.opacity,
     is_masked: @is_masked or node.mask is not none,
     is_clipped: @is_clipped,
@@ -88,9 +100,31 @@ spec fn cropped(window: Area, bounds: Bounds?) -> Area {
   if bounds is some(box) { window.intersection(box.area()) } else { window }
 }
 
-pub spec fn box_around(layers: [Layer]) -> Area {
-  last = layers.last() else return area.nowhere
-  box_around(layers[..layers.size - 1]).hull(last.area)
+// A clipped group is painted by itself, with no clipping from outside it, before it meets its base.
+pub spec fn Surroundings.of_clipped(self, node: Node, base: [Layer]) -> Surroundings {
+  inner = @on_base(base)
+
+  // No design gets there, but a List has a limit.
+  is_full = inner.unclipped.size == Size.max_items()
+  if node.kind is not :group or is_full { return inner }
+  Surroundings { ..inner, unclipped: inner.unclipped + [@unclipped.last() else @window] }
+}
+
+pub spec fn Surroundings.on_base(self, base: [Layer]) -> Surroundings {
+  Surroundings {
+    ..self,
+    window: box_around(base.map(layer => layer.area)),
+    unclipped: List.filled_by(
+      @unclipped.size,
+      depth => box_around(base.map(layer => layer.unclipped.get(depth) else area.nowhere)),
+    ),
+    is_clipped: true,
+  }
+}
+
+pub spec fn box_around(areas: [Area]) -> Area {
+  last = areas.last() else return area.nowhere
+  box_around(areas[..areas.size - 1]).hull(last)
 }
 
 pub spec fn hidden_below(siblings: [Node], end: Int) -> [Text] {
@@ -140,9 +174,8 @@ proof fn count_in(node: Node, around: Surroundings, id: Text) {
 pub spec fn visible_on(base: Node, clipped: [Node], around: Surroundings) -> [Layer] {
   own = visible_in(base, around)
   last = clipped.last() else return own
-  inner = Surroundings { ..around, window: box_around(own), is_clipped: true }
   visible_on(base, clipped[..clipped.size - 1], around)
-    + if base.visible { visible_in(last, inner) } else { [] }
+    + if base.visible { visible_in(last, around.of_clipped(last, own)) } else { [] }
 }
 
 pub spec fn hidden_on(base: Node, clipped: [Node]) -> [Text] {

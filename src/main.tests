@@ -596,3 +596,37 @@ test "a light beside a face is rendered with the blur that spreads it onto the f
   input = on_canvas(40, 40, [placed(image("face"), 0, 0, 0, 20, 40), rim])
   with_tool(() => { expect run_command("-", input) == CommandResult { stdout } })
 }
+
+fn shadowed_title(gold: Node) -> Text {
+  shadow = blended(:multiply, placed(shape("shadow"), 0, 40, 40, 620, 180))
+  words = group("words", [shadow, placed(text("title"), 9, 50, 50, 600, 160)])
+  thumbnail([opaque(whole("bg")), words, clipped(gold)])
+}
+
+const shadowed_summary = """
+  Fitted 3 visible layers into 2, with 1 still editable.
+
+  Layers, from the top:
+  title     editable text
+  render-1  render of bg, shadow
+
+  Editability lost:
+  bg      priority 0  fused: "shadow" blends into "bg" by multiply, which the editor lacks
+  shadow  priority 0  fused: "shadow" blends into "bg" by multiply, which the editor lacks
+
+  """
+
+test "a hidden clipped layer doesn't take a blend away" with scenarios {
+  input = shadowed_title(hidden(whole("gold")))
+  with_tool(() => {
+    expect run_command("-", input) == CommandResult { stdout: shadowed_summary }
+    expect run_command("- --blend multiply", input).stdout.contains("editable shape (multiply)")
+  })
+}
+
+test "a clipped layer that a rescue hides doesn't take a blend away" with scenarios {
+  with_tool(() => {
+    expect run_command("- --rescue title", input: shadowed_title(whole("gold")))
+      == CommandResult { stdout: "hide \"gold\"\n\n{shadowed_summary}" }
+  })
+}

@@ -71,3 +71,35 @@ test "the largest canvas and bounds don't overflow" {
   expect prepare_design(source, Editor { max_layers: Int.max_value() }).renders[0].bounds
     == Bounds { x: 0, y: 0, width: most, height: most }
 }
+
+// Deleting a base takes what's clipped to it along.
+fn without_hidden(siblings: [Node]) -> List<Node> {
+  var kept = List<Node>(), is_base_visible = true
+  for node in siblings {
+    if not node.clipped { is_base_visible = node.visible }
+    if node.visible and is_base_visible {
+      kept.push(Node { ..node, layers: without_hidden(node.layers) })
+    }
+  }
+
+  kept
+}
+
+// Returns the handoff without its list of hidden layers, or the reasons for a refusal.
+fn answer_for(source: Design, target: Editor) -> Text {
+  made = prepare_design(source, target) catch refusal {
+    return reasons.for_refusal(refusal, stack.flatten(source), target).join("\n")
+  }
+
+  Handoff { ..made, hidden: [] }.to_json()
+}
+
+test "hiding anything gives the same answer as deleting it" {
+  blends: List<Blend> = each([], [:multiply, :screen])
+  for seed in 0..10_000 {
+    source = sketch.random_adjusted_design(u64(seed), 2 + seed % 11, clipping_share: 0.4)
+    target = Editor { max_layers: 1 + seed % 7, blends }
+    deleted = Design { ..source, layers: without_hidden(source.layers) }
+    if answer_for(source, target) != answer_for(deleted, target) { panic("seed {seed} differs") }
+  }
+}

@@ -96,7 +96,7 @@ fn Painter.paint(self, siblings: [Node], backdrop: Picture) -> Picture {
     var end = at + 1
     while end < siblings.size and siblings[end].clipped { end += 1 }
     passes_through = node.kind is :group and (node.blend else :pass_through) is :pass_through
-    if passes_through and end == at + 1 {
+    if passes_through and not siblings[at + 1..end].any(upper => upper.visible) {
       painted = @under_mask_of(node).paint(node.layers, result)
       result = @picture((index, spot) => result[index].toward(painted[index], spot.strength(node)))
     } else {

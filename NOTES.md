@@ -12,7 +12,8 @@
 3. A layer whose blend the editor lacks is always fused with what it blends into.
 4. I never get more layers than the editor allows, or lose a layer that I required. If that can't be
    done, and only then, my design is refused and I'm told why.
-5. The new layers, stacked up, look the same as my design.
+5. The new layers, stacked up, look the same as my design, even if every adjustment is a blur, within
+   the limits that README.md gives.
 6. A layer never loses its editability for the sake of less important ones, and I'm told of every
    layer that loses it.
 7. A rescue's advice is true. The revised design keeps every wanted layer editable, and differs from
@@ -22,6 +23,7 @@
 9. A rescue never overwrites my design, and never writes a handoff.
 10. `--text-first` costs me nothing. The same layers stay editable, with the same content, and the
     renders have the same names and layers.
+11. Hiding a clipped layer gives the same plan as deleting it.
 
 ## Other rules that a user would notice
 - A design is refused only for its `required` layers. One that requires nothing always fits, if need

@@ -87,7 +87,7 @@ It's JSON with a `canvas` (`width`, `height`) and its `layers`, **from the botto
 | `layers` | none | What a group holds. |
 | `visible` | `true` | Hiding a layer or group also hides what's in it or clipped to it. |
 | `opacity` | `1` | From 0 to 1. |
-| `blend` | `normal` | A usual mode such as `multiply` or `soft_light` (`--help` lists them, with `-` for `_`). A group's default is `pass_through`. With any other, or with clipping, its layers act only on each other. |
+| `blend` | `normal` | A usual mode such as `multiply` or `soft_light` (`--help` lists them, with `-` for `_`). A group's default is `pass_through`. With any other, or if it's clipped or has anything visible clipped to it, its layers act only on each other. |
 | `mask` | none | `{}`, or `{"bounds": …}` if it hides all that's outside those. Over a blur, they have to hold all that it reads too. |
 | `clipped` | `false` | It shows only on the nearest unclipped layer or group beneath it in the same list. |
 | `opaque` | `false` | It fills its bounds completely, so a blend above it needn't be fused with what it hides. |

@@ -112,9 +112,13 @@ fn Case.can_work(self, made: [Change], choices: [List<Change>]) -> Bool {
 }
 
 fn for_each_case(count: Int, layer_count: Int, check: fn(Case)) {
+  for_each_case_of(count, seed => sketch.random_design(seed, layer_count), check)
+}
+
+fn for_each_case_of(count: Int, draw: fn(u64) -> Design, check: fn(Case)) {
   for seed in 0..count {
     var rng = random.new(seed)
-    source = sketch.random_design(u64(seed), layer_count)
+    source = draw(u64(seed))
     layers = shown_layers(source.layers)
     if layers.is_empty() { continue }
 
@@ -150,6 +154,46 @@ test "advice is allowed and true, and any gentler change fails" {
   expect advised.count(change => change.remedy is :hide) > 50
   expect advised.count(change => change.remedy is :normal_blend) > 50
   expect advised.count(change => change.remedy is :full_opacity) > 5
+}
+
+// Up to three groups, each in the next, with a few layers of their own and some clipped to them.
+fn nested_design(seed: u64) -> Design {
+  var rng = random.new(seed), layers = List<Node>()
+  for depth in 0..=1 + rng.below(3) {
+    drawn = sketch.random_adjusted_design(rng.next(), 5, clipping_share: 0.0)
+    own = shown_layers(drawn.layers).map(node => Node { ..node, id: "{node.id}-{depth}" })
+    var outer = copy own.first_items(1 + rng.below(2))
+    if depth > 0 {
+      outer.push(sketch.group("group-{depth}", layers))
+      outer.append(
+        own[outer.size - 1..].first_items(rng.below(3)).map(node => sketch.clipped(node))
+      )
+    }
+
+    layers = outer
+  }
+
+  Design { ..sketch.random_design(seed, 0), layers }
+}
+
+test "advice is gentlest to the first id and so on, though clipping isolates groups" {
+  var advised = 0
+  for_each_case_of(3_000, nested_design, case => {
+    choices = case.choices(case.source.layers)
+    advice = rescue.advise(case.source, case.named, case.target) catch rescue.Hopeless(_) { return }
+    expect case.works(advice.changes)
+
+    var settled = List<Change>()
+    for index, ways in choices {
+      at = ways.find_where(way => advice.changes.has(way)) else continue
+      expect not case.can_work(settled, [copy ways[at + 1..]] + choices[index + 1..])
+      settled.push(ways[at])
+    }
+
+    if not settled.is_empty() { advised += 1 }
+  })
+
+  expect advised > 300
 }
 
 test "a rescue is refused only if no set of changes works" {

@@ -66,6 +66,27 @@ pub fn ladders(siblings: [Node]) -> List<Ladder> {
   found
 }
 
+// A group that passes through once all of these finishes, which are clipped to it, are hidden.
+pub data Clipping { group: Node, finishes: List<Text> }
+
+// Returns those whose group is this node, is around it or is its base, from the innermost. Only the
+// finishes that come after the node count.
+pub fn clippings_around(siblings: [Node], id: Str) -> List<Clipping> {
+  at = siblings.find_where(node => node.is_or_holds(id)) else return []
+  base = siblings[..at + 1].last_where(node => not node.clipped) else panic("it has no base")
+  above = siblings[at + 1..]
+  finishes = above[..above.find_where(node => not node.clipped) else above.size]
+    .filter(node => node.visible)
+    .map(node => node.id)
+
+  var found = clippings_around(base.layers, id)
+  if base.blend_mode() is :pass_through and not finishes.is_empty() {
+    found.push(Clipping { group: base, finishes })
+  }
+
+  found
+}
+
 // Hiding a base hides what's clipped to it too.
 fn visible_positions(siblings: [Node]) -> List<Int> {
   var positions = List<Int>(), is_base_visible = false

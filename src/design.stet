@@ -100,6 +100,10 @@ pub fn Node.blend_mode(self) -> Blend {
   @blend else if @kind is :group { :pass_through } else { :normal }
 }
 
+pub fn Node.is_or_holds(self, id: Str) -> Bool {
+  @id == id or @layers.any(inner => inner.is_or_holds(id))
+}
+
 // The ids of all the layers in these nodes, at any depth, whether they're visible or not.
 pub spec fn layer_ids(siblings: [Node]) -> [Text] { siblings.flat_map(node => node.layer_ids()) }
 

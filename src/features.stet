@@ -54,11 +54,16 @@ pub spec fn is_on(feature: Feature, base: Node, clipped: [Node], site: Site) -> 
 
   blend = base.blend else :normal
   end = site.start + visible_on(base, clipped, site.around).size
-  is_in(feature, base, site, is_in_clipping: clipped.size > 0)
+  is_in(feature, base, site, is_in_clipping: is_clipping(clipped))
     or is_in_clipped(feature, base, clipped, site)
     or (blend is not :normal | :pass_through
       and base.kind is not :adjustment
       and is_effect(feature, :blend(blend), site.floor, site.start, end))
+}
+
+// What's hidden does no more to its base than if it were deleted.
+pub spec fn is_clipping(clipped: [Node]) -> Bool {
+  any node in clipped { node.visible }
 }
 
 // A clipped node acts on its base, and on the others beneath it that are clipped to that.

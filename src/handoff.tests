@@ -100,6 +100,6 @@ test "hiding anything gives the same answer as deleting it" {
     source = sketch.random_adjusted_design(u64(seed), 2 + seed % 11, clipping_share: 0.4)
     target = Editor { max_layers: 1 + seed % 7, blends }
     deleted = Design { ..source, layers: without_hidden(source.layers) }
-    if answer_for(source, target) != answer_for(deleted, target) { panic("seed {seed} differs") }
+    expect answer_for(source, target) == answer_for(deleted, target)
   }
 }

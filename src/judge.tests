@@ -74,7 +74,10 @@ fn visible_paths(siblings: [Node], outer: [Step]) -> List<List<Step>> {
     base = siblings[..at + 1].last_where(other => not other.clipped) else panic("it has no base")
     if not (node.visible and base.visible) { continue }
 
-    is_in_clipping = node.clipped or siblings.get(at + 1)?.clipped == true
+    is_in_clipping = node.clipped or any next in at + 1..siblings.size {
+      siblings[next].visible and siblings[at + 1..next + 1].all(other => other.clipped)
+    }
+
     path = outer + [Step { node, base, is_in_clipping }]
     if node.kind is :group {
       paths.append(visible_paths(node.layers, path))

@@ -1,9 +1,10 @@
 // Works out what the artist should change so that the wanted layers stay editable.
 //
-// The top of a ladder only takes away: hiding a finish, or resetting a blend or an opacity, spoils
-// no plan, whatever else is changed. So if any changes work, the harshest do. Lowering has no such
-// order, since a finish can do more harm further down, and so every rung is tried.
-import ./changes { Change }
+// The harshest changes leave no effect at all, so if any changes work, they do. The top of a ladder
+// only takes away, with one exception: hiding the last finish that's clipped to a group lets the
+// effects in that group out. Lowering has no such order, since a finish can do more harm further
+// down, and so every rung is tried.
+import ./changes { Change, Clipping }
 import ./design { Design, Node }
 import ./editor { Editor }
 import ./fusion { Bond }
@@ -56,12 +57,10 @@ fn check_names(source: Design, named: [Text]) {
   for id in named {
     if flat.layers.any(layer => layer.id == id) { continue }
     if flat.hidden.has(id) { fail BadName { id, misnaming: :hidden } }
-    fail BadName { id, misnaming: if has_node(source.layers, id) { :group } else { :unknown } }
-  }
-}
 
-fn has_node(siblings: [Node], id: Str) -> Bool {
-  siblings.any(node => node.id == id or has_node(node.layers, id))
+    is_group = source.layers.any(node => node.is_or_holds(id))
+    fail BadName { id, misnaming: if is_group { :group } else { :unknown } }
+  }
 }
 
 fn change_all(edit siblings: List<Node>, change: fn(edit Node)) {
@@ -86,8 +85,9 @@ fn check_alone(marked: Design, editor: Editor) {
   fail Hopeless { reasons: reasons.for_refusal(:never_editable(lost, no_bonds), flat, editor) }
 }
 
-// Settles each ladder in turn, while the later ones are at their harshest. One pass is enough,
-// because a rung that fails then fails however those are settled.
+data Trial { marked: read Design, editor: read Editor, harshest: [Change] }
+
+// Settles each ladder in turn, on the gentlest rung that the later ones can still make work.
 fn find_gentlest(take marked: Design, editor: Editor) -> List<Change> {
   // Each try copies the design, and content can be large.
   change_all(edit marked.layers, node => node.content = none)
@@ -96,21 +96,50 @@ fn find_gentlest(take marked: Design, editor: Editor) -> List<Change> {
   harshest = ladders.map(ladder => ladder[ladder.size - 1])
   check_fit(changes.revise(marked, harshest), editor)
 
+  trial = Trial { marked, editor, harshest }
   var settled = List<Change>()
   for at, ladder in ladders {
     later = harshest[at + 1..]
-    if works(marked, (copy settled) + later, editor) { continue }
+    clippings = changes.clippings_around(marked.layers, ladder[0].id)
+    if trial.can_work((copy settled) + later, clippings) { continue }
 
     gentlest =
-      ladder.first_where(change => works(marked, (copy settled) + [change] + later, editor))
-    settled.push(gentlest else panic("the harshest has already worked"))
+      ladder.first_where(change => trial.can_work((copy settled) + [change] + later, clippings))
+    settled.push(gentlest else panic("one of them has already worked"))
   }
 
   settled
 }
 
-fn works(marked: Design, tried: [Change], editor: Editor) -> Bool {
-  plan.can_fit(stack.flatten(changes.revise(marked, tried)), editor)
+// Whether the changes work as they are, or if some of these groups keep a finish that isolates
+// them.
+fn Trial.can_work(self, tried: [Change], clippings: [Clipping]) -> Bool {
+  if @works(tried) { return true }
+
+  for at, clipping in clippings {
+    if not @works_inside(clipping.group, tried) { continue }
+
+    for finish in clipping.finishes {
+      spared = tried.filter(change => change.id != finish)
+      if @can_work(spared, clippings[at + 1..]) { return true }
+    }
+  }
+
+  false
+}
+
+// Whether the changes in a group work if it's isolated for free, and all else is at its harshest.
+// If not, that saves trying every set of the groups around it.
+fn Trial.works_inside(self, group: Node, tried: [Change]) -> Bool {
+  @works(
+    tried.filter(change => group.is_or_holds(change.id))
+      + @harshest.filter(change => not group.is_or_holds(change.id))
+      + [Change { id: group.id, remedy: :normal_blend }]
+  )
+}
+
+fn Trial.works(self, tried: [Change]) -> Bool {
+  plan.can_fit(stack.flatten(changes.revise(@marked, tried)), @editor)
 }
 
 // Whatever is still in the way after the harshest changes is something that none can remove.

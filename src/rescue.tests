@@ -56,6 +56,26 @@ test "what's clipped to a hidden finish needn't be hidden too" {
     == [`hide "glow"`]
 }
 
+test "a clipped finish is left if it keeps the effects in its group from a wanted layer" {
+  person = group("person", [image("face", 50, 100), adjustment("curves")])
+  expect advice([title(), person, clipped(image("tint"))]).is_empty()
+}
+
+test "a clipped finish that has to be hidden lets the effects in its group out" {
+  words = group("words", [blended(:multiply, image("shadow")), required(text("date", 50, 100))])
+  expect advice([title(), words, clipped(image("gold"))]) == [`hide "shadow"`, `hide "gold"`]
+}
+
+test "groups within groups, each with clipped finishes, don't multiply the search" {
+  var inner = group("g0", [title(), adjustment("grade")])
+  for depth in 1..30 {
+    tints = List.filled_by(2, at => clipped(image("tint{depth}-{at}", 50, 100)))
+    inner = group("g{depth}", [inner] + tints)
+  }
+
+  expect advice([inner]) == [`hide "grade"`]
+}
+
 test "a wanted layer isn't rescued by hiding what it's clipped to" {
   expect advice([image("sky"), blended(:screen, image("glow")), clipped(title())])
     == [obstacle("the editor has no clipping")]

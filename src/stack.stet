@@ -259,7 +259,7 @@ fn Stack.add_base(edit self, base: Node, clipped: [Node], setting: Setting) {
   }
 
   start = @layers.size
-  @add_node(base, setting, is_in_clipping: not clipped.is_empty())
+  @add_node(base, setting, is_in_clipping: clipped.any(node => node.visible))
 
   on_base = setting.clipped_to(@layers[start..], floor: start)
   for at, node in clipped {
@@ -267,7 +267,7 @@ fn Stack.add_base(edit self, base: Node, clipped: [Node], setting: Setting) {
     invariant every feature: Feature {
       @has(feature)
         == ((old self).has(feature)
-          or features.is_in(feature, base, setting.site(old self), clipped.size > 0)
+          or features.is_in(feature, base, setting.site(old self), features.is_clipping(clipped))
           or features.is_in_clipped(feature, base, clipped[..at], setting.site(old self)))
     }
 
@@ -315,8 +315,7 @@ fn hull_of(areas: [Area]) -> Area {
   hull
 }
 
-// Clipping isolates a group even if what's clipped to it is hidden. Otherwise, hiding some layers
-// in order to render the others would change how those blend.
+// A group is isolated if it's clipped, or if anything visible is clipped to it.
 fn Stack.add_node(edit self, node: Node, outer: Setting, is_in_clipping: Bool) {
   claim identical(@layers, old @layers + visibility.visible_in(node, outer.around()))
   claim @hidden == old @hidden + visibility.hidden_in(node)

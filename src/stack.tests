@@ -38,6 +38,7 @@ test "an effect reaches out of a group only if that passes through" {
   expect flatten(design_of([image("a"), inner])).effects[0].floor == 0
   expect flatten(design_of([image("a"), blended(:normal, inner)])).effects[0].floor == 1
   expect flatten(design_of([image("a"), inner, clipped(image("c"))])).effects[0].floor == 1
+  expect flatten(design_of([image("a"), inner, hidden(clipped(image("c")))])).effects[0].floor == 0
 }
 
 test "a base's blend covers what's clipped to it" {

@@ -4,7 +4,7 @@ import json
 import random
 import ./design { Blend, Bounds, Design, Node }
 import ./editor { Editor }
-import ./handoff { Handoff }
+import ./handoff { Handoff, Render }
 import ./plan
 import ./sketch
 import ./stack
@@ -63,8 +63,8 @@ type Picture = List<Pixel>
 // What every adjustment does.
 type Look = darken | blur
 
-// Paints with only these layers showing. `masks` are those over what it's painting.
-data Painter { spots: [Spot], look: Look, showing: [Text], masks: List<Bounds?> = [] }
+// `masks` are those over what it's painting.
+data Painter { spots: [Spot], look: Look, masks: List<Bounds?> = [] }
 
 fn Painter.picture(self, pixel_at: fn(Int, Spot) -> Pixel) -> Picture {
   List.filled_by(@spots.size, at => pixel_at(at, @spots[at]))
@@ -78,7 +78,6 @@ fn Painter.under_mask_of(self, node: Node) -> Painter {
 
 fn Painter.artwork(self, node: Node) -> Picture {
   if node.kind is :group { return @under_mask_of(node).paint(node.layers, @blank()) }
-  if not @showing.has(node.id) { return @blank() }
 
   @picture((_, spot) => {
     if not spot.is_within(node.bounds) { return Pixel {} }
@@ -153,7 +152,7 @@ fn Painter.paint_handoff(self, made: Handoff, source: [Node]) -> Picture {
   var result = @blank()
   for layer in made.document.layers {
     own = match made.renders.first_where(render => render.id == layer.id) {
-      some(render) => Painter { ..self, showing: render.layers }.paint(source, @blank())
+      some(render) => @paint(set_up(render, source), @blank())
       none => @artwork(
         visible_layers(source).first_where(node => node.id == layer.id) else panic("no such layer")
       )
@@ -166,6 +165,15 @@ fn Painter.paint_handoff(self, made: Handoff, source: [Node]) -> Picture {
   }
 
   result
+}
+
+// The design as README.md tells the artist to set it up for this render.
+fn set_up(render: Render, siblings: [Node]) -> List<Node> {
+  siblings.map(node => Node {
+    ..node,
+    visible: node.visible and (node.kind is :group or render.layers.has(node.id)),
+    layers: set_up(render, node.layers),
+  })
 }
 
 fn visible_layers(siblings: [Node]) -> List<Node> {
@@ -205,7 +213,7 @@ fn expect_same_picture(source: Design, seed: Int, look: Look, is_text_first: Boo
     for y in 0..source.canvas.height { spots.push(Spot { x, y }) }
   }
 
-  painter = Painter { spots, look, showing: visible }
+  painter = Painter { spots, look }
   before = painter.paint(source.layers, painter.blank())
   after = painter.paint_handoff(made, source.layers)
   for at, spot in spots {

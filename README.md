@@ -101,7 +101,8 @@ A group can't have `bounds`, `opaque`, `priority`, `required` or `content`.
 - `document` is the new layer document: the canvas, and plain layers from the bottom to the top.
 - `renders` lists the layers to render together. For each, hide every other layer of the design
   (but no group), export its `bounds` on a transparent background, and use that picture for the
-  document's layer with the same `id`.
+  document's layer with the same `id`. If a render has `isolate`, first give those groups the `normal`
+  blend. Clipping isolates them in the design, and hiding the clipped layers would undo that.
 - `editability` says which output each visible layer went to, and its `state`, with a `reason` for
   any loss: `editable`, `mask_applied` (an image that's still its own layer), `rasterized` or `fused`.
 - `hidden` lists the layers that were left out.

@@ -6,7 +6,7 @@ import ./design { Blend, Bounds, Canvas, Kind }
 import ./editor { Editor }
 import ./plan { Plan }
 import ./reasons { Reasons }
-import ./stack { Layer, Stack }
+import ./stack { Base, Layer, Stack }
 
 pub data Handoff {
   document: Document,
@@ -27,8 +27,9 @@ pub data PlainLayer {
   content: json.RawJson?,
 }
 
-// The picture for the output layer with this id: the design with only these layers showing.
-pub data Render { id: Text, bounds: Bounds, layers: List<Text> }
+// The picture for the output layer with this id: the design with only these layers showing, and
+// with the normal blend on any groups in `isolate`.
+pub data Render { id: Text, bounds: Bounds, layers: List<Text>, isolate: List<Text>? = none }
 
 // What became of a visible source layer, which is now in the layer whose id is `output`.
 pub data Outcome { id: Text, priority: Int, output: Text, state: State, reason: Text? }
@@ -159,5 +160,23 @@ fn render_of(output: [Int], stack: Stack, earlier: [Render]) -> Render {
     height: u32(hull.bottom - hull.top),
   }
 
-  Render { id, bounds, layers: output.map(position => stack.layers[position].id) }
+  leaking = stack.bases.filter(base => would_leak(base, output, stack)).map(base => base.owner)
+  Render {
+    id,
+    bounds,
+    layers: output.map(position => stack.layers[position].id),
+    isolate: if leaking.is_empty() { none } else { leaking },
+  }
+}
+
+// A render that hides all that's clipped to a group lets it pass through. That matters if it has
+// one of the group's effects, and a layer beneath the group.
+fn would_leak(base: Base, output: [Int], stack: Stack) -> Bool {
+  output.any(layer => layer < base.start)
+    and not output.any(layer => base.end <= layer < base.clipped_end)
+    and stack.effects.any(effect => {
+      effect.action is not :clip
+        and effect.floor == base.start
+        and output.any(layer => effect.start <= layer < min(effect.end, base.end))
+    })
 }

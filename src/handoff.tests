@@ -1,7 +1,7 @@
 import ./design { Design, Node }
 import ./editor { LayerLimit }
 import ./sketch {
-  adjustment, blended, design_of, faded, group, hidden, image, masked, ranked, strip, text,
+  adjustment, blended, clipped, design_of, faded, group, hidden, image, masked, ranked, strip, text,
 }
 
 fn prepare_design(source: Design, target: Editor) -> Handoff {
@@ -102,4 +102,17 @@ test "hiding anything gives the same answer as deleting it" {
     deleted = Design { ..source, layers: without_hidden(source.layers) }
     expect answer_for(source, target) == answer_for(deleted, target)
   }
+}
+
+test "a render isolates a group whose blend would get out once its clipped layer is hidden" {
+  words = group("words", [
+    blended(:multiply, image("shadow", 0, 40)),
+    ranked(9, text("title", 30, 70)),
+    image("badge", 60, 100),
+  ])
+  layers = [image("sky"), words, clipped(image("gold", 80, 100))]
+  split = handoff_of(layers, 3).renders
+  expect split.map(render => render.layers) == [["sky", "shadow"], ["badge", "gold"]]
+  expect split[0].isolate == ["words"] and split[1].isolate is none
+  expect handoff_of(layers, each(1, 12)).renders.all(render => render.isolate is none)
 }

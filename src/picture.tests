@@ -172,6 +172,11 @@ fn set_up(render: Render, siblings: [Node]) -> List<Node> {
   siblings.map(node => Node {
     ..node,
     visible: node.visible and (node.kind is :group or render.layers.has(node.id)),
+    blend: if render.isolate is some(groups) and groups.has(node.id) {
+      some(Blend.normal)
+    } else {
+      node.blend
+    },
     layers: set_up(render, node.layers),
   })
 }

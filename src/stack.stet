@@ -35,10 +35,15 @@ pub data Effect { owner: Text, action: Action, floor: Size, start: Size, end: Si
 // A group with an opacity or a mask, which applies after the layers in start..end are combined.
 pub data Fade { owner: Text, start: Size, end: Size }
 
+// A group in start..end that would pass through, but for the layers in end..clipped_end that are
+// clipped to it.
+pub data Base { owner: Text, start: Size, end: Size, clipped_end: Size }
+
 pub data Stack {
   layers: List<Layer> = [],
   effects: List<Effect> = [],
   fades: List<Fade> = [],
+  bases: List<Base> = [],
   solids: List<Size> = [],  // These hide what's beneath their areas, until a group fades them.
   hidden: List<Text> = [],
 }
@@ -259,8 +264,10 @@ fn Stack.add_base(edit self, base: Node, clipped: [Node], setting: Setting) {
   }
 
   start = @layers.size
-  @add_node(base, setting, is_in_clipping: clipped.any(node => node.visible))
+  is_in_clipping = clipped.any(node => node.visible)
+  @add_node(base, setting, is_in_clipping)
 
+  end = @layers.size
   on_base = setting.clipped_to(@layers[start..], floor: start)
   for at, node in clipped {
     invariant identical(@layers, old @layers + visible_on(base, clipped[..at], setting.around()))
@@ -284,6 +291,10 @@ fn Stack.add_base(edit self, base: Node, clipped: [Node], setting: Setting) {
 
     @add_node(node, inner, is_in_clipping: true)
     @add_effect(node, :clip, floor: start, start: first)
+  }
+
+  if is_in_clipping and base.blend_mode() is :pass_through {
+    @bases.push(Base { owner: base.id, start, end, clipped_end: @layers.size })
   }
 
   if base.blend_mode().mixes() and base.kind is not :adjustment {

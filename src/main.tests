@@ -630,3 +630,70 @@ test "a clipped layer that a rescue hides doesn't take a blend away" with scenar
       == CommandResult { stdout: "hide \"gold\"\n\n{shadowed_summary}" }
   })
 }
+
+test "a collage of 40 photos and 50 bits of tape is planned at once" with scenarios {
+  var layers: List<Node> = [
+    placed(image("left"), 0, 0, 0, 100, 720),
+    placed(text("title"), 9, 50, 670, 1100, 50),
+    placed(image("right"), 0, 1100, 0, 100, 720),
+  ]
+  for row in 0..10 {
+    for column in 0..4 {
+      layers.push(
+        placed(image("photo{row}-{column}"), 0, i32(100 + column * 250), i32(row * 66), 250, 66)
+      )
+    }
+  }
+
+  for row in 0..10 {
+    for column in 0..5 {
+      tape = blended(:multiply, image("tape{row}-{column}"))
+      layers.push(placed(tape, 0, i32(90 + column * 250), i32(row * 66 + 10), 20, 20))
+    }
+  }
+
+  // The top 11 bits of tape stay editable, and nothing else does.
+  ids = layers.map(node => node.id)
+  var stdout =
+    "Fitted 93 visible layers into 12, with 11 still editable.\n\nLayers, from the top:\n"
+  for id in reverse ids[82..] { stdout.add("{id}   editable image (multiply)\n") }
+  stdout.add("render-1  render of {ids[..82].join(", ")}\n\nEditability lost:\n")
+  for node in layers[..82].sorted_by(other => -other.priority) {
+    stdout.add(
+      "{node.id.pad_end(8)}  priority {node.priority}  fused: there's no room for it in 12 layers\n"
+    )
+  }
+
+  with_tool(() => {
+    expect run_command("- --blend multiply", input: thumbnail(layers)) == CommandResult { stdout }
+  })
+}
+
+test "a sheet of 20 cards is refused at once" with scenarios {
+  card = [
+    placed(image("a"), 0, 0, 0, 100, 20),
+    placed(image("b"), 0, 0, 60, 100, 20),
+    placed(required(text("t")), 0, 0, 10, 20, 30),
+    placed(required(text("u")), 0, 80, 40, 20, 30),
+    placed(image("c"), 0, 0, 30, 20, 20),
+    placed(image("d"), 0, 80, 30, 20, 20),
+    placed(blended(:multiply, image("m")), 0, 0, 45, 20, 25),
+    placed(blended(:multiply, image("n")), 0, 80, 10, 20, 25),
+  ]
+  var layers = List<Node>()
+  for at in 0..20 {
+    for node in card {
+      box = node.bounds else panic("it was placed")
+      bounds = Bounds { ..box, x: box.x + i32(at % 5 * 250), y: box.y + i32(at / 5 * 170) }
+      layers.push(Node { ..node, id: "{node.id}{at}", bounds })
+    }
+  }
+
+  names = layers.filter(node => node.required).map(node => json.quote(node.id)).join(", ")
+  with_tool(() => {
+    expect run_command("- --blend multiply", input: thumbnail(layers)) == CommandResult {
+      exit_code: 1,
+      stderr: "layerfit: refused: keeping {names} editable takes 63 layers, and the limit is 12\n",
+    }
+  })
+}

@@ -4,18 +4,25 @@
 // on. So number those as slots from the bottom: units in an even slot each get their own layer, and
 // units in an odd slot share one. Putting every unit in the lowest slot that it can take then uses
 // the fewest fused layers.
+import graph { Graph }
 import ./fusion { Unit }
 
-pub type Packing { slots: List<Int>, pub readonly layer_count: Int }
+pub type Packing { slots: List<Int>, apart: Int }
 
-// `visits` measures the work that it has done so far.
-pub data Packer { units: [Unit], limit: Int, visits: Int = 0 }
+// `above` leads from each unit to those that lie on it. `visits` measures the search so far: each
+// arrangement that's tried counts as a visit to every unit.
+pub data Packer { units: [Unit], above: Graph, limit: Int, visits: Int = 0 }
 
 type Role = apart | fused | fused_with_backdrop | undecided
 
+pub fn Packer.new(units: [Unit], limit: Int) -> Packer {
+  beneath = Graph.of(units, (edit edges, unit) => edges.add_all(unit.beneath))
+  Packer { units, above: beneath.reversed(), limit }
+}
+
 // Returns none only if there's no way to keep these units apart within the limit.
 pub fn pack(units: [Unit], apart: [Int], limit: Int) -> Packing? {
-  var packer = Packer { units, limit }
+  var packer = Packer(units, limit)
   packer.pack(apart)
 }
 
@@ -35,6 +42,8 @@ pub fn fewest_fused_layers(units: [Unit], apart: [Int], undecided: [Int]) -> Int
   for unit in undecided { roles[unit] = :undecided }
   fused_layer_count(lowest_slots(units, roles) else panic("no slot is too high"))
 }
+
+pub fn Packing.layer_count(self) -> Int { @apart + fused_layer_count(@slots) }
 
 // Returns the output layers from the bottom, each as the source layers that it's made of.
 pub fn Packing.outputs(self, units: [Unit]) -> List<List<Int>> {
@@ -61,12 +70,14 @@ fn roles_of(units: [Unit], apart: [Int]) -> List<Role> {
   roles
 }
 
-fn Role.can_take(self, slot: Int) -> Bool {
-  match self {
+fn Role.first_slot_from(self, slot: Int) -> Int {
+  fits = match self {
     :apart => not is_shared(slot)
     :fused | :fused_with_backdrop => is_shared(slot)
     :undecided => true
   }
+
+  if fits { slot } else { slot + 1 }
 }
 
 // A unit whose blend the editor applies has to stand apart, or else be fused with all its backdrop.
@@ -83,26 +94,27 @@ fn Packer.settle_blends(edit self, take roles: List<Role>) -> Packing? {
   stranded = find_stranded(@units, loose.slots)
   if stranded.is_empty() { return loose }
 
-  if @arrange(tied_up_to(roles, roles.size - 1)) is some(packing) { return packing }
+  if @tie(loose, tied_up_to(roles, roles.size - 1), stranded) is some(packing) { return packing }
 
-  forced =
-    stranded.filter(unit => @arrange(with_role(copy roles, unit, :fused_with_backdrop)) is none)
+  forced = stranded.filter(
+    unit => @tie(loose, with_role(copy roles, unit, :fused_with_backdrop), [unit]) is none
+  )
   if not forced.is_empty() {
     for unit in forced { roles[unit] = :apart }
     return @settle_blends(roles)
   }
 
-  guessed = @first_at_odds(roles)
+  guessed = @first_at_odds(loose, roles, stranded)
   @settle_blends(with_role(copy roles, guessed, :fused_with_backdrop))
     else @settle_blends(with_role(copy roles, guessed, :apart))
 }
 
 // Returns the first blend that can't be fused with its backdrop if all those before it are. There
 // has to be one. Guessing at a harmless blend would double the work and settle nothing.
-fn Packer.first_at_odds(edit self, roles: [Role]) -> Int {
+fn Packer.first_at_odds(edit self, loose: Packing, roles: [Role], stranded: [Int]) -> Int {
   List
     .filled_by(roles.size, unit => unit)
-    .partition_point(last => @arrange(tied_up_to(roles, last)) is not none)
+    .partition_point(last => @tie(loose, tied_up_to(roles, last), stranded) is not none)
 }
 
 fn tied_up_to(roles: [Role], last: Int) -> List<Role> {
@@ -120,46 +132,73 @@ fn with_role(take roles: List<Role>, unit: Int, role: Role) -> List<Role> {
 fn Packer.arrange(edit self, roles: [Role]) -> Packing? {
   @visits += @units.size
   apart = roles.count(role => role is :apart)
+  slots = try lowest_slots(@units, roles, @highest_slot(apart))
+  tied = units_where(@units.size, unit => roles[unit] is :fused_with_backdrop)
+  @raise(Packing { slots, apart }, roles, tied)
+}
 
-  // There's a unit apart between any two fused layers, so only a cycle could ask for more than
-  // this.
-  most_fused = min(apart + 1, @limit - apart)
-  slots = try lowest_slots(@units, roles, highest: 2 * most_fused)
-  Packing { slots, layer_count: apart + fused_layer_count(slots) }
+// This is a quick `arrange`, for roles that only tie more blends than `loose` did.
+fn Packer.tie(edit self, loose: Packing, roles: [Role], stranded: [Int]) -> Packing? {
+  @visits += @units.size
+  @raise(loose, roles, stranded)
+}
+
+// There's a unit apart between any two fused layers, so only a cycle could ask for a higher one.
+fn Packer.highest_slot(self, apart: Int) -> Int { 2 * min(apart + 1, @limit - apart) }
+
+// Brings up the backdrops of the tied blends among these units, and then all that lies on those or
+// is tied to them in turn.
+fn Packer.raise(self, take packing: Packing, roles: [Role], take unsettled: List<Int>) -> Packing? {
+  edit slots = packing.slots
+  highest = @highest_slot(packing.apart)
+  while unsettled.pop() is some(unit) {
+    slot = slots[unit]
+    if slot > highest { return none }
+
+    for upper in @above.successors(unit) {
+      if slots[upper] >= slot { continue }
+
+      slots[upper] = roles[upper].first_slot_from(slot)
+      unsettled.push(upper)
+    }
+
+    if roles[unit] is not :fused_with_backdrop { continue }
+
+    for lower in @units[unit].backdrop {
+      if slots[lower] >= slot { continue }
+
+      slots[lower] = roles[lower].first_slot_from(slot)
+      unsettled.push(lower)
+    }
+  }
+
+  packing
+}
+
+fn units_where(count: Int, is_wanted: fn(Int) -> Bool) -> List<Int> {
+  var found = List<Int>()
+  for unit in 0..count {
+    if is_wanted(unit) { found.push(unit) }
+  }
+
+  found
 }
 
 // Returns the units that are fused without all of their backdrops.
 fn find_stranded(units: [Unit], slots: [Int]) -> List<Int> {
-  var stranded = List<Int>()
-  for at, unit in units {
-    if is_shared(slots[at]) and unit.backdrop.any(lower => slots[lower] != slots[at]) {
-      stranded.push(at)
-    }
-  }
-
-  stranded
+  units_where(units.size, at => {
+    is_shared(slots[at]) and units[at].backdrop.any(lower => slots[lower] != slots[at])
+  })
 }
 
+// This ties no blend to its backdrop.
 fn lowest_slots(units: [Unit], roles: [Role], highest: Int = Int.max_value()) -> List<Int>? {
-  var slots = List.filled(units.size, 0), is_settled = false
-  while not is_settled {
-    is_settled = true
-    for at, unit in units {
-      var slot = slots[at]
-      for lower in unit.beneath { slot = max(slot, slots[lower]) }
-      if not roles[at].can_take(slot) { slot += 1 }
-      if slot > highest { return none }
-
-      slots[at] = slot
-      if roles[at] is not :fused_with_backdrop { continue }
-
-      for lower in unit.backdrop {
-        if slots[lower] < slot {
-          slots[lower] = slot
-          is_settled = false
-        }
-      }
-    }
+  var slots = List.filled(units.size, 0)
+  for at, unit in units {
+    var slot = 0
+    for lower in unit.beneath { slot = max(slot, slots[lower]) }
+    slots[at] = roles[at].first_slot_from(slot)
+    if slots[at] > highest { return none }
   }
 
   slots

@@ -57,7 +57,9 @@ fn random_units(edit rng: random.Rng, count: Int) -> List<Unit> {
 
 // Tries both ways for every blend from this unit up.
 fn fewest_by_trying_all(edit packer: Packer, roles: List<Role>, unit: Int) -> Int? {
-  if unit == roles.size { return packer.arrange(roles)?.layer_count }
+  if unit == roles.size {
+    return packer.arrange(roles).map(packed => packed.layer_count())
+  }
 
   is_open = roles[unit] is :fused and not packer.units[unit].backdrop.is_empty()
   ways: List<Role> = if is_open { [:apart, :fused_with_backdrop] } else { [roles[unit]] }
@@ -73,9 +75,42 @@ test "the shortcuts for blends never miss a packing" {
     var rng = random.new(seed)
     units = random_units(edit rng, 18)
     apart = List.filled_by(units.size, unit => unit).filter(_ => rng.chance(0.15))
-    var packer = Packer { units, limit: units.size }
+    var packer = Packer(units, limit: units.size)
     expect fewest_by_trying_all(edit packer, roles_of(units, apart), 0)
       == fewest_layers(units, apart)
+  }
+}
+
+// Raises one unit at a time, until none breaks a rule.
+fn slots_by_rule(units: [Unit], roles: [Role]) -> List<Int>? {
+  var slots = List.filled(units.size, 0)
+  while slots.all(slot => slot <= 2 * units.size) {
+    low = units_where(units.size, at => {
+      slots[at] % 2 == (if roles[at] is :apart { 1 } else { 0 })
+        or units[at].beneath.any(lower => slots[lower] > slots[at])
+        or any upper, unit in units {
+          roles[upper] is :fused_with_backdrop
+            and unit.backdrop.has(at)
+            and slots[upper] > slots[at]
+        }
+    })
+
+    slots[low.first() else return slots] += 1
+  }
+
+  none
+}
+
+test "tying blends puts each unit in the lowest slot that it can take" {
+  for seed in 0..2_000 {
+    var rng = random.new(seed)
+    units = random_units(edit rng, 14)
+    roles = roles_of(units, units_where(units.size, _ => rng.chance(0.2)))
+    var packer = Packer(units, limit: 2 * units.size)
+    loose = packer.arrange(roles) else panic("there's room")
+    tied = tied_up_to(roles, rng.below(units.size))
+    expect packer.arrange(tied)?.slots == slots_by_rule(units, tied)
+    expect packer.tie(loose, tied, find_stranded(units, loose.slots)) == packer.arrange(tied)
   }
 }
 
@@ -94,7 +129,7 @@ test "many blends don't take exponential work" {
     units.push(Unit { layers: [units.size], beneath: [2], backdrop: [0, 2] })
   }
 
-  var packer = Packer { units, limit: 30 }
+  var packer = Packer(units, limit: 30)
   expect packer.pack([1]) is none
   expect packer.visits < 100 * units.size
 }
@@ -124,7 +159,7 @@ test "harmless blends don't multiply the work on those that are at odds" {
   for _ in 0..14 { add_blend_on_new_card(edit units, trim: 2) }
   for _ in 0..9 { add_crossed_tapes(edit units) }
 
-  var packer = Packer { units, limit: 12 }
+  var packer = Packer(units, limit: 12)
   expect packer.pack([1, 4]) is none
   expect packer.visits < 1_000 * units.size
 }
@@ -145,7 +180,7 @@ test "wherever the harmless blends come, and whatever the limit, the work stays 
 
     // It takes the titles, three fused layers, and one tape of each crossing.
     limit = 5 + rng.below(12)
-    var packer = Packer { units, limit }
+    var packer = Packer(units, limit)
     expect (packer.pack([1, 4]) is not none) == (5 + crossings <= limit)
     expect packer.visits < units.size.pow(3)
   }

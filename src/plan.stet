@@ -3,7 +3,7 @@ import ./editor { Editor }
 import ./fusion { Bond, Fusion, Unit }
 import ./guarantees
 import ./lifting
-import ./packing { Packing }
+import ./packing { Packer, Packing }
 import ./selection { Candidate }
 import ./stack { Stack }
 
@@ -83,12 +83,10 @@ fn is_editable_apart(stack: Stack, unit: Unit) -> Bool {
 
 // What can't be edited can still be moved or hidden, so it's only fused further if it has to be.
 fn use_spare_layers(units: [Unit], editable: [Int], limit: Int) -> Packing {
-  var apart = copy editable
+  var packer = Packer(units, limit), apart = copy editable
   for unit in reverse 0..units.size {
-    if not apart.has(unit) and packing.pack(units, (copy apart) + [unit], limit) is not none {
-      apart.push(unit)
-    }
+    if not apart.has(unit) and packer.pack((copy apart) + [unit]) is not none { apart.push(unit) }
   }
 
-  packing.pack(units, apart, limit) else panic("only units that fit are kept apart")
+  packer.pack(apart) else panic("only units that fit are kept apart")
 }

@@ -34,7 +34,7 @@ pub fn choose(
   }
 
   start = Selection { apart: required }
-  var search = Search { packer: Packer { units, limit }, effort, best: start }
+  var search = Search { packer: Packer(units, limit), effort, best: start }
   search.explore(start, candidates)
   Choice { apart: search.best.apart, is_best: not search.is_cut_short }
 }
@@ -68,7 +68,7 @@ fn Search.rank_fitting(
 ) -> List<Candidate> {
   var fitting = candidates.filter_map(candidate => {
     packed = try @packer.pack((copy selection.apart) + [candidate.unit])
-    (candidate, packed.layer_count)
+    (candidate, packed.layer_count())
   })
 
   fitting.sort_by(((candidate, layer_count)) => (-candidate.priority, layer_count, -candidate.unit))

@@ -4,8 +4,14 @@
 // on. So number those as slots from the bottom: units in an even slot each get their own layer, and
 // units in an odd slot share one. Putting every unit in the lowest slot that it can take then uses
 // the fewest fused layers.
-import graph { Graph }
+import graph { Graph, Network }
 import ./fusion { Unit }
+
+part cuts
+
+// Counting cuts takes about as long as this many arrangements, so it waits until a guess has failed
+// after that many.
+const arrangements_per_count = 500
 
 pub type Packing { slots: List<Int>, apart: Int }
 
@@ -105,8 +111,17 @@ fn Packer.settle_blends(edit self, take roles: List<Role>) -> Packing? {
   }
 
   guessed = @first_at_odds(loose, roles, stranded)
-  @settle_blends(with_role(copy roles, guessed, :fused_with_backdrop))
-    else @settle_blends(with_role(copy roles, guessed, :apart))
+  before = @visits
+  if @settle_blends(with_role(copy roles, guessed, :fused_with_backdrop)) is some(packing) {
+    return packing
+  }
+
+  // This only skips a try that would fail, so the packing that's found is the same.
+  roles[guessed] = :apart
+  was_costly = @visits - before > arrangements_per_count * @units.size
+  if was_costly and not @may_fit(roles) { return none }
+
+  @settle_blends(roles)
 }
 
 // Returns the first blend that can't be fused with its backdrop if all those before it are. There

@@ -81,6 +81,29 @@ test "the shortcuts for blends never miss a packing" {
   }
 }
 
+test "counting cuts never rules out a packing, and mostly rules out the limit below the best" {
+  var tight = 0, packable = 0
+  for seed in 0..10_000 {
+    var rng = random.new(seed)
+    units = random_units(edit rng, 18)
+    roles = List.filled_by(units.size, _ => match rng.below(10) {
+      0 | 1 => Role.apart
+      2 => Role.fused_with_backdrop
+      else => Role.fused
+    })
+
+    var packer = Packer(units, limit: units.size)
+    fewest = fewest_by_trying_all(edit packer, roles, 0) else continue
+    for limit in fewest..=units.size { expect Packer(units, limit).may_fit(roles) }
+    expect Packer(units, limit: Int.max_value()).may_fit(roles)
+
+    packable += 1
+    if not Packer(units, limit: fewest - 1).may_fit(roles) { tight += 1 }
+  }
+
+  expect packable > 5_000 and tight > packable * 3 / 4
+}
+
 // Raises one unit at a time, until none breaks a rule.
 fn slots_by_rule(units: [Unit], roles: [Role]) -> List<Int>? {
   var slots = List.filled(units.size, 0)
@@ -183,5 +206,36 @@ test "wherever the harmless blends come, and whatever the limit, the work stays 
     var packer = Packer(units, limit)
     expect (packer.pack([1, 4]) is not none) == (5 + crossings <= limit)
     expect packer.visits < units.size.pow(3)
+  }
+}
+
+// A row of cards that are taped to each other, and to the units at both ends.
+fn add_taped_row(edit units: List<Unit>, from: Int, to: Int, cards: Int) {
+  var last = from
+  for _ in 0..cards {
+    card = units.size
+    units.push(Unit { layers: [card], beneath: [] })
+    add_blend(edit units, [last, card])
+    last = card
+  }
+
+  add_blend(edit units, [last, to])
+}
+
+test "rows of tape that each have to be cut somewhere don't multiply the work" {
+  for seed in 0..100 {
+    var rng = random.new(seed), units = titles()
+    rows = 1 + rng.below(14)
+    for _ in 0..rows {
+      plate = 3 * rng.below(2)
+      add_taped_row(edit units, plate, plate + 2, cards: 1 + rng.below(6))
+    }
+
+    // It takes the titles, two fused layers, and one tape of each row.
+    for limit in 3 + rows..=4 + rows {
+      var packer = Packer(units, limit)
+      expect (packer.pack([1, 4]) is not none) == (limit == 4 + rows)
+      expect packer.visits < units.size.pow(3) + 1_000 * units.size
+    }
   }
 }

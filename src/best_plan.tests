@@ -91,7 +91,8 @@ test "a refusal is right about what limit would do" {
     _ = plan.fit(flat, target) catch refusal {
       match refusal {
         :never_editable(_, _) => { expect not is_possible(rules, target, rules.leaves.size) }
-        :over_limit(needed) => {
+        :over_limit(count) => {
+          :exactly(needed) = count else panic("so small a design is counted exactly")
           expect is_possible(rules, target, needed) and not is_possible(rules, target, needed - 1)
         }
       }

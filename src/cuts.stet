@@ -13,6 +13,18 @@ data Chains { network: read Network, count: Int, capacities: List<u32> }
 
 const endless = u32(1 << 30)
 
+// For each unit that's apart, a count takes about as long as this many arrangements.
+const arrangements_per_unit = 50
+
+// A count is only worth making once a failed guess has wasted more than it takes.
+fn Packer.is_hopeless(edit self, roles: [Role], wasted: Int) -> Bool {
+  cost = arrangements_per_unit * roles.count(role => role is :apart) * @units.size
+  if wasted <= cost or @cut_visits > @effort { return false }
+
+  @cut_visits += cost
+  not @may_fit(roles)
+}
+
 // Returns false only if there's no way to settle the open blends within the limit.
 fn Packer.may_fit(self, settled: [Role]) -> Bool {
   roles = List.filled_by(@units.size, unit => {

@@ -9,15 +9,23 @@ import ./fusion { Unit }
 
 part cuts
 
-// Counting cuts takes about as long as this many arrangements, so it waits until a guess has failed
-// after that many.
-const arrangements_per_count = 500
-
 pub type Packing { slots: List<Int>, apart: Int }
 
 // `above` leads from each unit to those that lie on it. `visits` measures the search so far: each
 // arrangement that's tried counts as a visit to every unit.
-pub data Packer { units: [Unit], above: Graph, limit: Int, visits: Int = 0 }
+pub type Packer {
+  pub readonly units: [Unit],
+  above: Graph,
+  pub readonly limit: Int,
+  pub readonly visits: Int = 0,
+  cut_visits: Int = 0,  // Counting cuts is kept apart, so that it never shortens a search.
+
+  // Past this many, it makes no second try, or counts no more cuts. Only `fewest_layers` sets it.
+  effort: Int = Int.max_value(),
+  is_cut_short: Bool = false,
+}
+
+pub type LayerCount = exactly(Int) | at_least(Int)
 
 type Role = apart | fused | fused_with_backdrop | undecided
 
@@ -34,12 +42,17 @@ pub fn pack(units: [Unit], apart: [Int], limit: Int) -> Packing? {
 
 pub fn Packer.pack(edit self, apart: [Int]) -> Packing? { @settle_blends(roles_of(@units, apart)) }
 
-pub fn fewest_layers(units: [Unit], apart: [Int]) -> Int {
-  for limit in apart.size..units.size {
-    if pack(units, apart, limit) is not none { return limit }
+// These units have to need more layers than `too_few`. `effort` counts visits, and not time, so
+// that a design always gets the same answer.
+pub fn fewest_layers(units: [Unit], apart: [Int], too_few: Int, effort: Int) -> LayerCount {
+  var packer = Packer { ..Packer(units, limit: too_few), effort }
+  for limit in max(apart.size, too_few + 1)..units.size {
+    packer.limit = limit
+    if packer.pack(apart) is not none { return :exactly(limit) }
+    if packer.is_cut_short { return :at_least(limit) }
   }
 
-  units.size
+  :exactly(units.size)
 }
 
 // However many of the undecided units join those that are apart, the rest need this many layers.
@@ -116,10 +129,14 @@ fn Packer.settle_blends(edit self, take roles: List<Role>) -> Packing? {
     return packing
   }
 
+  if @visits > @effort {
+    @is_cut_short = true
+    return none
+  }
+
   // This only skips a try that would fail, so the packing that's found is the same.
   roles[guessed] = :apart
-  was_costly = @visits - before > arrangements_per_count * @units.size
-  if was_costly and not @may_fit(roles) { return none }
+  if @is_hopeless(roles, wasted: @visits - before) { return none }
 
   @settle_blends(roles)
 }

@@ -18,7 +18,8 @@ test "a unit in the middle of a pile splits it in two" {
   pile = units_of([[], [0], [1], [2], [3]])
   expect outputs_of(pile, [2], 3) == [[0, 1], [2], [3, 4]]
   expect outputs_of(pile, [2], 2) is none
-  expect fewest_layers(pile, [2]) == 3 and fewest_layers(pile, [1, 3]) == 5
+  expect fewest_layers(pile, [2], too_few: 2, effort: 0) == :exactly(3)
+  expect fewest_layers(pile, [1, 3], too_few: 1, effort: 0) == :exactly(5)
 }
 
 test "separate piles share their fused layers" {
@@ -76,8 +77,9 @@ test "the shortcuts for blends never miss a packing" {
     units = random_units(edit rng, 18)
     apart = List.filled_by(units.size, unit => unit).filter(_ => rng.chance(0.15))
     var packer = Packer(units, limit: units.size)
-    expect fewest_by_trying_all(edit packer, roles_of(units, apart), 0)
-      == fewest_layers(units, apart)
+    fewest =
+      fewest_by_trying_all(edit packer, roles_of(units, apart), 0) else panic("all can be apart")
+    expect fewest_layers(units, apart, too_few: 0, effort: Int.max_value()) == :exactly(fewest)
   }
 }
 
@@ -238,4 +240,25 @@ test "rows of tape that each have to be cut somewhere don't multiply the work" {
       expect packer.visits < units.size.pow(3) + 1_000 * units.size
     }
   }
+}
+
+test "a count that's cut short is true, and above the limit that was too low" {
+  var cut_short = 0
+  for seed in 0..300 {
+    var rng = random.new(seed), units = titles()
+    crossings = 1 + rng.below(8)
+    for _ in 0..crossings { add_crossed_tapes(edit units) }
+
+    fewest = 5 + crossings
+    too_few = rng.below(fewest)
+    match fewest_layers(units, [1, 4], too_few, effort: rng.below(5_000)) {
+      :exactly(count) => { expect count == fewest }
+      :at_least(count) => {
+        expect too_few < count <= fewest
+        cut_short += 1
+      }
+    }
+  }
+
+  expect 30 < cut_short < 270
 }

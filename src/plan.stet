@@ -3,11 +3,14 @@ import ./editor { Editor }
 import ./fusion { Bond, Fusion, Unit }
 import ./guarantees
 import ./lifting
-import ./packing { Packer, Packing }
+import ./packing { LayerCount, Packer, Packing }
 import ./selection { Candidate }
 import ./stack { Stack }
 
 const default_effort = 100_000_000  // This is a search of a second or two.
+
+// A refusal gets a few seconds to find the limit that would do.
+const counting_effort = 400_000_000
 
 // Only `fit` can make one of these.
 pub type Plan {
@@ -18,7 +21,7 @@ pub type Plan {
 
 pub type Refusal =
   | never_editable(layers: List<Int>, bonds: List<Bond?>)
-  | over_limit(layers_needed: Int)
+  | over_limit(layers_needed: LayerCount)
 
 pub fn fit(
   stack: Stack,
@@ -32,7 +35,9 @@ pub fn fit(
   units = forced.units
   required = find_required(stack, forced)
   if packing.pack(units, required, editor.max_layers) is none {
-    fail Refusal.over_limit(packing.fewest_layers(units, required))
+    fail Refusal.over_limit(
+      packing.fewest_layers(units, required, editor.max_layers, counting_effort)
+    )
   }
 
   choice =

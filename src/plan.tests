@@ -35,7 +35,7 @@ test "a required layer outranks any priority" {
 
 test "a design is refused if its required layers need too many" {
   layers = [image("sky"), required(text("title")), image("star")]
-  expect outputs_of(layers, each(1, 2)) fails Refusal.over_limit(3)
+  expect outputs_of(layers, each(1, 2)) fails Refusal.over_limit(:exactly(3))
   expect outputs_of(layers, 3).size == 3
 }
 

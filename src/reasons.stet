@@ -28,8 +28,13 @@ pub fn for_refusal(
     }
     :over_limit(needed) => {
       names = stack.layers.filter(layer => layer.is_required).map(layer => json.quote(layer.id))
+      count = match needed {
+        :exactly(layers) => "{layers}"
+        :at_least(layers) => "at least {layers}"
+      }
+
       [
-        "keeping {names.join(", ")} editable takes {needed} layers, and the limit is {editor.max_layers}",
+        "keeping {names.join(", ")} editable takes {count} layers, and the limit is {editor.max_layers}",
       ]
     }
   }

@@ -1,10 +1,10 @@
 # Notes
 
 ## Open questions about the spec
-- Should `--text-first` put text first even when an image, a shape or a render lies over it? The ticket
-  makes no exception, but that would break rules 2 and 5: a title would cover the sticker that was on
-  it. So for now such text stops beneath what overlaps it, and isn't first. Moving the sticker up too
-  would bring the title nearer the top, but the ticket says that the rest keep their order.
+- Can the artist's program follow a render's `isolate`? Hidden clipping doesn't isolate a group, so
+  hiding layers for a render can let a group's blend out onto what's beneath it. For now, such a render
+  names the groups to set to `normal` first. Fusing them with their clipped layers would need no such
+  step, but would cost editable layers and refuse some designs that fit.
 
 ## Rules that must always hold
 1. Every layer that I can see in my design is in exactly one output layer, and no hidden one is.
@@ -24,6 +24,8 @@
 10. `--text-first` costs me nothing. The same layers stay editable, with the same content, and the
     renders have the same names and layers.
 11. Hiding a clipped layer gives the same plan as deleting it.
+12. Speed never costs me an editable layer, and never gets a design refused that fits. The one limit
+    on a plan's search is that on ties, below, and I'm told when it's reached.
 
 ## Other rules that a user would notice
 - A design is refused only for its `required` layers. One that requires nothing always fits, if need
@@ -33,10 +35,12 @@
   clipping, group or blend.
 - A layer that paints nothing, being off the canvas, masked away or fully transparent, is still
   placed like any other. So an adjustment with an opacity of 0 is fused with all that's beneath it.
-- An adjustment reads nothing outside its mask, so a blur's mask bounds have to hold all that it reads.
 - A layer that's clipped to a group covers the whole rectangle around that group's layers, gaps too.
+- A clipped group that's visible isolates its base, even if it's empty or its layers are all hidden.
+- A hidden layer still has to be valid. If it's clipped, it needs a base that isn't an adjustment.
 - A required layer that's hidden is left out without error, and only the handoff's `hidden` says so.
-- A huge design gets the exact answer, however long that takes. So does its rescue.
+- Whether a design fits is settled exactly, however long that takes, and so is its rescue. Only the
+  count in a refusal gives up, after a fixed amount of work, so a design always gets the same words.
 - Layers overlap if their bounds share a pixel on the canvas, within their masks and clipping bases.
   Bounds that only touch don't overlap.
 - Opaque layers, alone or side by side, keep an effect from what they hide. One doesn't count if it
@@ -51,6 +55,7 @@
   stay apart, and each takes on its opacity or mask.
 - A group with a blend other than `normal` or `pass_through` is fused whole. So is a layer with such
   a blend, together with all that's clipped to it.
+- But a clipped group with a blend may be split between renders, since the picture is the same.
 - A blend that the editor has is left to it only if its layer or group is fused with nothing else,
   and isn't in an isolated group that has layers below it. Otherwise it counts as unsupported.
   If the bottom layer and a group that holds only it both have one, it gets its own.
@@ -62,6 +67,7 @@
 - A layer that's caught between fused ones is blamed on effects that are enough to catch it. Others
   may catch it too, and are only named once those are gone.
 - Spare layers keep renders apart from each other, starting from the top.
+- With `--text-first`, text stops beneath whatever overlaps it, and the other layers keep their order.
 - With `--text-first`, text passes a render if none of the render's layers overlaps it, even within
   the render's bounds. Text that's held back holds back only the text beneath it that it overlaps.
   Text layers that end up next to each other keep their order.

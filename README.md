@@ -20,6 +20,9 @@ A refusal writes no handoff, and gives the reason:
     $ tmp/main examples/volcano.json --max-layers 2
     layerfit: refused: keeping "title" editable takes 3 layers, and the limit is 2
 
+Where the exact count would take long to find, it says `takes at least N layers`. That N is true, and
+above the limit.
+
 ## Text first
 `--text-first` moves the editable text up the new document, so that the creator finds it at the top of
 the layer list. The text keeps its order, and so do the rest: a list that reads logo, price, arrow,
@@ -83,19 +86,30 @@ It's JSON with a `canvas` (`width`, `height`) and its `layers`, **from the botto
 |-|-|-|
 | `id` | | A name that no other layer or group has. |
 | `kind` | | `text`, `shape`, `image`, `group`, or `adjustment` for any effect that changes what's beneath it. |
-| `bounds` | | `x`, `y`, `width` and `height` in whole pixels, around all that the layer paints or reads, shadows and blurs included. An adjustment without them covers the canvas. |
+| `bounds` | | `x`, `y`, `width` and `height` in whole pixels, around all that the layer paints or reads, shadows and blurs included. An adjustment without them covers the canvas, even inside a group. |
 | `layers` | none | What a group holds. |
 | `visible` | `true` | Hiding a layer or group also hides what's in it or clipped to it. |
 | `opacity` | `1` | From 0 to 1. |
 | `blend` | `normal` | A usual mode such as `multiply` or `soft_light` (`--help` lists them, with `-` for `_`). A group's default is `pass_through`. With any other, or if it's clipped or has anything visible clipped to it, its layers act only on each other. |
-| `mask` | none | `{}`, or `{"bounds": …}` if it hides all that's outside those. Over a blur, they have to hold all that it reads too. |
+| `mask` | none | `{}`, or `{"bounds": …}` if it hides all that's outside those. |
 | `clipped` | `false` | It shows only on the nearest unclipped layer or group beneath it in the same list. |
-| `opaque` | `false` | It fills its bounds completely, so a blend above it needn't be fused with what it hides. |
+| `opaque` | `false` | It fills its bounds completely, so a blend above it needn't be fused with what it hides, unless an adjustment lies across its edge. |
 | `priority` | `0` | A whole number from 0 up. A higher one outranks any number of lower ones. |
 | `required` | `false` | Refuse the design unless this layer stays editable. |
 | `content` | none | Any JSON, such as the words and the font. A layer that isn't rendered keeps it. |
 
 A group can't have `bounds`, `opaque`, `priority`, `required` or `content`.
+
+### Adjustments and blurs
+A design doesn't say which adjustments are blurs, so each is treated as one. If it lies across the edge
+of an opaque layer, that layer hides nothing. In a clipped group, it acts on all the layers under its
+bounds, even those beside the base. Two limits remain:
+- **A blur is taken to read nothing beyond the canvas or its mask.** The mask of a group around it counts
+  too, and so does that of a layer that the blur itself is clipped to. If yours reads further, as from a
+  light that's parked off the canvas, the handoff can look different, with no warning.
+- **An adjustment with no bounds counts as covering the canvas, even inside a group.** So it can fuse,
+  catch or hold back layers that it never changes, and get a design refused. Clipping it, or giving it
+  bounds, avoids that.
 
 ## The handoff
 - `document` is the new layer document: the canvas, and plain layers from the bottom to the top.
@@ -119,7 +133,8 @@ handoff that's delivered ([src/promises.stet](src/promises.stet) has the rules):
 - Layers that overlap keep their stacking order, in a render's list too. They overlap if their bounds
   share a pixel on the canvas, after masks and clipping.
 - A blend, an adjustment or a clipped layer is fused with each layer that it acts on, unless opaque
-  layers between them cover all of their overlap.
+  layers between them cover all of their overlap. One doesn't count if an adjustment that reaches it
+  lies across its edge. In a clipped group, an adjustment also acts on what's off the base.
 - The one exception is a blend that the editor has. It may be left to the editor if its layer or group
   is fused with nothing else, and no group keeps it from acting on the layers below.
 - A group with a blend other than `normal` or `pass_through` is fused whole. That's proved only of a
@@ -151,17 +166,20 @@ that move ([src/lifting.stet](src/lifting.stet)), it's proved that:
 say nothing of crashes or time. What's visible, where it shows and how far an effect reaches are
 defined in [src/visibility.stet](src/visibility.stet) and [src/features.stet](src/features.stet), and
 it isn't proved that an art program would agree with those. **So keeping the rules doesn't prove that
-the picture is the same.** It can differ where a blur softens the edge of an opaque layer, and uncovers
-what that layer hid ([REVIEWS.md](REVIEWS.md) has a case).
+the picture is the same.** Nor do they cover a render's `isolate`.
 
 **Only tested.**
 - That a handoff looks the same as its design. Thousands of random designs go through JSON, and they
   and their handoffs are painted and compared pixel by pixel, with the normal, multiply and screen
-  blends. No test paints a blur, and no real art program or editor has been tried.
+  blends, and again with every adjustment as a blur. Renders are made by hiding layers, as above. No
+  real art program or editor has been tried.
+- That hiding a layer or a group gives the same answer as deleting it, in random designs.
 - That the planner always finds a plan that passes, unless there's none and the design is refused.
   Also that no plan keeps more important layers when `is_best` is true, and that even when it's false
   no layer is lost for less important ones. Small designs are compared with a search of every plan,
   whose judge reads the design's tree and shares no code with the program.
+- That the shortcuts for `--blend` never miss a plan, and that a refusal's count is true. Both are
+  compared with trying each blend both ways, and an "at least" with designs whose count is known.
 - That a reason is true. In random designs, the effects that it blames have to fuse the layer even
   with all the others taken away.
 - That a rescue makes only the changes that it prints, that those are allowed and none is harsher than
@@ -175,18 +193,26 @@ what that layer hid ([REVIEWS.md](REVIEWS.md) has a case).
   a file that's piped in through a program which changes it isn't protected.
 
 ## How long it takes
-`slow/timing.py` fits scattered layers into a dozen, with `--blend multiply`. These are its times on
-one machine, and not limits.
+`slow/timing.py` fits designs into a dozen layers, with `--blend multiply`. These are its times on one
+machine, and not limits.
 
 | Layers | Share that multiply | Designs | Median | Slowest |
 |-|-|-|-|-|
-| 200 | none | 135 | 0.01 s | 0.9 s |
-| 200 | 30% to 90% | 405 | 0.01 s | 1.9 s |
-| 10,000 | none | 9 | 8 s | 17 s |
-| 10,000 | 1% | 9 | 57 s | several minutes |
+| 80 to 150, in a taped grid | the tape | 500 | 0.2 s | 1.8 s |
+| 200, scattered | none | 135 | 0.01 s | 0.6 s |
+| 200, scattered | 30% to 90% | 405 | 0.01 s | 1.1 s |
+| 10,000, scattered | none | 9 | 13 s | 15 s |
+| 10,000, scattered | 1% | 9 | 22 s | over a minute |
 
-Hundreds of layers with `--blend` modes, under a limit near 100, can take minutes too. Working out
-the limit that a refused design needs can also be slow: it took 15 s for 800 layers, 60% of them blends.
+Whether layers fit is always worked out exactly, so these designs can still be slow:
+- Those with thousands of layers.
+- Those with many `--blend` layers, under a limit of several dozen or more. A few taped grids took
+  5 s to 10 s or more at a limit of 50, and hundreds of layers under a limit near 100 can take minutes.
+- Those with many knots of blends that rule each other out, under a limit that's close to what they
+  need. Twelve of the cards in [test/refusal.py](test/refusal.py) need 63 layers. They took 5 s to
+  refuse at a limit of 62, and each further card multiplies that.
+
+A refusal's count stops after a fixed amount of work, which took about a second for up to 100 of those cards.
 
 A rescue tries each finish in each place. Of 1,000 random designs of 100 layers with 20 finishes, the
 median took 0.05 s and the slowest 2 s. The worst that was made on purpose, a grid of opaque strips

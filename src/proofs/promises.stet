@@ -14,7 +14,7 @@ pub proof fn follow(
   claim are_kept(source, editor, made)
 
   ids_differ(source)
-  lists_outputs(stack, editor, outputs, made)
+  lists_outputs(stack, editor, outputs, made)  // The steps below all start from this.
   mirrors_outputs(stack, outputs, made)
   lists_once(stack, editor, outputs, made)
   lists_in_order(stack, editor, outputs, made)

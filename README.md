@@ -31,8 +31,10 @@ title, photo from the top becomes price, title, logo, arrow, photo. The summary,
 and text that went into a render stays there.
 
 **Text never passes a layer that overlaps it,** since that would change the picture. It rises until
-it's beneath that layer, and other text may pass it. If the arrow above lay over the title, the list
-would become price, logo, arrow, title, photo.
+it's beneath that layer, and then holds back only the text beneath it that it overlaps. If the arrow
+above lay over the title, the list would become price, logo, arrow, title, photo. Text layers that end
+up next to each other keep their order. Text passes a render if none of the render's layers overlaps
+it, even within the render's bounds.
 
 With `--rescue`, only the summary changes, and not the advice or the revised design.
 
@@ -95,7 +97,7 @@ It's JSON with a `canvas` (`width`, `height`) and its `layers`, **from the botto
 | `clipped` | `false` | It shows only on the nearest unclipped layer or group beneath it in the same list. |
 | `opaque` | `false` | It fills its bounds completely, so a blend above it needn't be fused with what it hides, unless an adjustment lies across its edge. |
 | `priority` | `0` | A whole number from 0 up. A higher one outranks any number of lower ones. |
-| `required` | `false` | Refuse the design unless this layer stays editable. |
+| `required` | `false` | Refuse the design unless this layer stays editable. If it's hidden, it's left out with no error, and only the handoff's `hidden` says so. |
 | `content` | none | Any JSON, such as the words and the font. A layer that isn't rendered keeps it. |
 
 A group can't have `bounds`, `opaque`, `priority`, `required` or `content`.
@@ -103,7 +105,8 @@ A group can't have `bounds`, `opaque`, `priority`, `required` or `content`.
 ### Adjustments and blurs
 A design doesn't say which adjustments are blurs, so each is treated as one. If it lies across the edge
 of an opaque layer, that layer hides nothing. In a clipped group, it acts on all the layers under its
-bounds, even those beside the base. Two limits remain:
+bounds, even those beside the base, though masks and clipping within the group still count. Two limits
+remain:
 - **A blur is taken to read nothing beyond the canvas or its mask.** The mask of a group around it counts
   too, and so does that of a layer that the blur itself is clipped to. If yours reads further, as from a
   light that's parked off the canvas, the handoff can look different, with no warning.
@@ -112,15 +115,19 @@ bounds, even those beside the base. Two limits remain:
   bounds, avoids that.
 
 ## The handoff
-- `document` is the new layer document: the canvas, and plain layers from the bottom to the top.
+- `document` is the new layer document: the canvas, and plain layers from the bottom to the top. A plain
+  layer has bounds and an opacity, but no mask, clipping or group, and no blend that the editor lacks.
 - `renders` lists the layers to render together. For each, hide every other layer of the design
   (but no group), export its `bounds` on a transparent background, and use that picture for the
   document's layer with the same `id`. If a render has `isolate`, first give those groups the `normal`
   blend. Clipping isolates them in the design, and hiding the clipped layers would undo that.
 - `editability` says which output each visible layer went to, and its `state`, with a `reason` for
-  any loss: `editable`, `mask_applied` (an image that's still its own layer), `rasterized` or `fused`.
+  any loss: `editable`, `mask_applied` (an image that's still its own layer), `rasterized` (any other
+  layer that's rendered alone, such as masked text or a masked shape) or `fused`.
 - `hidden` lists the layers that were left out.
 - `is_best` is false if there were too many ties between priorities to try them all.
+
+`--out` and `--revised` replace their file, unless that's the design that was read, or an exact copy of it.
 
 ## What's proved, and what's tested
 **Checked on every run.** The planner isn't proved. Each plan goes through a separate check, and one

@@ -76,6 +76,9 @@ The changes are listed in the design's order, and work under the same `--max-lay
 With the others kept, none can be left out, lowered less far, or lowered in place of being hidden.
 If no changes would work, the rescue is refused, with a reason that they can't remove.
 
+**A rescue may lower a finish beneath an opaque layer, where it no longer shows.** The advice doesn't
+say so, so look at the picture once you've made the changes.
+
 `--revised FILE` also saves the design with the changes made and the named layers marked `required`,
 and `--revised -` prints that in place of all else. A rescue can't take `--out`, since a handoff has
 to match the artwork: make the changes first. Naming a group or a hidden layer is bad input too.

@@ -32,6 +32,7 @@ const small_summary = """
 
 const small_handoff: [u8] = embed "../test/small-handoff.json"
 const text_first_handoff: [u8] = embed "../test/text-first-handoff.json"
+const isolate_handoff: [u8] = embed "../test/isolate-handoff.json"
 const volcano: [u8] = embed "../examples/volcano.json"
 
 fn with_tool(scene: fn()) {
@@ -81,8 +82,14 @@ test "bad input exits with 2, and lost output with 3" with scenarios {
       == rejection(`invalid design: "sky" has the same id as another`)
     expect run_command("-", input: `{"canvas":3}`)
       == rejection(`invalid design: "canvas": must be an object`)
+    expect run_command("-", input: small.replace("blend", "blnd")) == rejection(
+      `invalid design: "layers[2]": line 5: blnd isn't allowed here. Did you mean blend?`
+    )
     expect run_command("in -n 0") == rejection("--max-layers must be at least 1 (see --help)")
-    expect run_command("in --out missing/out").exit_code == 3
+    expect run_command("in --out missing/out") == CommandResult {
+      exit_code: 3,
+      stderr: "layerfit: can't write the output: \"missing/out\": no such file or folder\n",
+    }
   })
 }
 
@@ -695,5 +702,108 @@ test "a sheet of 20 cards is refused at once" with scenarios {
       exit_code: 1,
       stderr: "layerfit: refused: keeping {names} editable takes 63 layers, and the limit is 12\n",
     }
+  })
+}
+
+test "a render names the group that it has to keep isolated" with scenarios {
+  words = group("words", [
+    blended(:multiply, placed(shape("shadow"), 0, 40, 40, 400, 200)),
+    placed(text("title"), 9, 300, 60, 500, 160),
+    placed(shape("badge"), 0, 700, 40, 300, 200),
+  ])
+  input = thumbnail([whole("sky"), words, clipped(placed(image("gold"), 0, 900, 0, 380, 720))])
+  stdout = json.pretty(isolate_handoff.utf8_lossy()) + "\n"
+  with_tool(() => {
+    expect run_command("- -n 3 --out -", input) == CommandResult { stdout }
+  })
+}
+
+test "text stops beneath the arrow that lies over it, and other text passes both" with scenarios {
+  input =
+    thumbnail([photo(), headline(), placed(shape("arrow"), 0, 700, 180, 200, 140), price(), logo()])
+  stdout = """
+    Fitted 5 visible layers into 5, with 5 still editable.
+
+    Layers, from the top:
+    price  editable text
+    logo   editable image
+    arrow  editable shape
+    title  editable text
+    photo  editable image
+
+    """
+  with_tool(() => {
+    expect run_command("- --text-first", input) == CommandResult { stdout }
+  })
+}
+
+test "a title that's caught between fused layers is lost, and the summary says why" with scenarios {
+  input = thumbnail([
+    whole("sky", 1),
+    placed(text("title"), 9, 50, 50, 700, 160),
+    placed(image("face"), 5, 700, 100, 500, 620),
+    blended(:hue, placed(shape("tint"), 0, 900, 300, 380, 420)),
+  ])
+  stdout = """
+    Fitted 4 visible layers into 1, with 0 still editable.
+
+    Layers, from the top:
+    render-1  render of sky, title, face, tint
+
+    Editability lost:
+    title  priority 9  fused: it's caught between "sky" and "tint", which are fused: "tint" blends into "sky" by hue, which the editor lacks
+    face   priority 5  fused: "tint" blends into "face" by hue, which the editor lacks
+    sky    priority 1  fused: "tint" blends into "sky" by hue, which the editor lacks
+    tint   priority 0  fused: "tint" blends into "face" by hue, which the editor lacks
+
+    """
+  with_tool(() => { expect run_command("-", input) == CommandResult { stdout } })
+}
+
+test "a masked image counts as editable, and a faded group fuses only what overlaps"
+    with scenarios {
+  offer = group("offer", [
+    placed(shape("tag"), 1, 30, 250, 340, 120),
+    price(8),
+    placed(text("date"), 0, 50, 600, 300, 80),
+  ])
+  input = thumbnail([whole("photo"), required(masked(portrait())), faded(0.8, offer)])
+  stdout = """
+    Fitted 5 visible layers into 4, with 3 still editable.
+
+    Layers, from the top:
+    date      editable text
+    render-2  render of tag, price
+    render-1  render of face
+    photo     editable image
+
+    Editability lost:
+    face   priority 9  mask applied: the editor has no masks
+    price  priority 8  fused: "price" overlaps "tag" under the opacity or mask of "offer"
+    tag    priority 1  fused: "price" overlaps "tag" under the opacity or mask of "offer"
+
+    """
+  with_tool(() => { expect run_command("-", input) == CommandResult { stdout } })
+}
+
+test "a rescue hides a shadow that would get out once the clipped gold is hidden" with scenarios {
+  words = group("words", [
+    blended(:multiply, placed(shape("shadow"), 0, 40, 100, 900, 200)),
+    required(placed(text("date"), 0, 700, 150, 200, 100)),
+  ])
+  input = thumbnail([placed(text("title"), 0, 50, 50, 600, 160), words, clipped(whole("gold"))])
+  stdout = """
+    hide "shadow"
+    hide "gold"
+
+    Fitted 2 visible layers into 2, with 2 still editable.
+
+    Layers, from the top:
+    date   editable text
+    title  editable text
+
+    """
+  with_tool(() => {
+    expect run_command("- --rescue title", input) == CommandResult { stdout }
   })
 }

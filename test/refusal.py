@@ -36,6 +36,9 @@ if __name__ == "__main__":
     for cards in (3, 6, 9):
         assert refusal(cards).endswith(f" editable takes {layers_needed(cards)} layers, and the limit is 12\n")
 
+    # The count gives up after a fixed amount of work, and so always at the same number.
+    assert refusal(14).endswith(" editable takes at least 65 layers, and the limit is 12\n")
+
     for cards in (13, 60):
         words = refusal(cards)
         least = re.search(r" editable takes at least (\d+) layers, and the limit is 12\n$", words)

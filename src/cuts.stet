@@ -84,7 +84,8 @@ fn network_of(units: [Unit]) -> Network {
   Network.from_edges(2 * count + 2, edges) else panic("each edge joins two of the nodes")
 }
 
-// An open blend can carry one chain. One that's tied can't be cut, and one that's apart already is.
+// An open blend can carry one chain. One that's anchored can't be cut, and one that's apart
+// already is.
 fn chains_of(network: Network, roles: [Role]) -> Chains {
   var capacities = List.filled(network.edge_count, endless)
   for unit, role in roles {

@@ -12,14 +12,14 @@ data Step { node: Node, base: Node, is_in_clipping: Bool }
 pub data Leaf { path: List<Step>, node: Node, pixels: List<Pixel> }
 
 // These two layers have to be fused, unless the editor can apply the blend to just its `members`.
-pub data Tie { upper: Int, lower: Int, blend: Blend? = none, members: List<Int> = [] }
+pub data Pair { upper: Int, lower: Int, blend: Blend? = none, members: List<Int> = [] }
 
 pub data Judge {
   canvas: List<Pixel> = [],
   leaves: List<Leaf> = [],
   overlaps: List<(Int, Int)> = [],  // The upper layer comes first.
-  backdrops: List<Tie> = [],
-  groupings: List<Tie> = [],
+  backdrops: List<Pair> = [],
+  groupings: List<Pair> = [],
 }
 
 pub fn judge_of(source: Design) -> Judge {
@@ -49,12 +49,12 @@ pub fn Judge.allows(self, target: Editor, outputs: [List<Int>]) -> Bool {
 
   outputs.size <= target.max_layers
     and @overlaps.all(((upper, lower)) => places[upper] >= places[lower])
-    and @groupings.all(tie => places[tie.upper] == places[tie.lower])
-    and @backdrops.all(tie => {
-      places[tie.upper] == places[tie.lower]
-        or (tie.blend is some(blend)
+    and @groupings.all(pair => places[pair.upper] == places[pair.lower])
+    and @backdrops.all(pair => {
+      places[pair.upper] == places[pair.lower]
+        or (pair.blend is some(blend)
           and target.blends.has(blend)
-          and outputs[places[tie.upper]] == tie.members)
+          and outputs[places[pair.upper]] == pair.members)
     })
     and every layer, leaf in @leaves {
       not leaf.node.required or (outputs[places[layer]].size == 1 and leaf.is_editable_alone())
@@ -190,27 +190,27 @@ fn Judge.add_pair(edit self, upper: Int, lower: Int) {
   do_overlap = top.pixels.any(pixel => bottom.pixels.has(pixel))
   if do_overlap { @overlaps.push((upper, lower)) }
 
-  tie = Tie { upper, lower }
-  if @reads_in_clipped_group(top, bottom) { @backdrops.push(tie) }
+  pair = Pair { upper, lower }
+  if @reads_in_clipped_group(top, bottom) { @backdrops.push(pair) }
 
   for depth, step in top.path {
-    if do_overlap and is_faded(step.node) and bottom.is_in(step.node) { @groupings.push(tie) }
+    if do_overlap and is_faded(step.node) and bottom.is_in(step.node) { @groupings.push(pair) }
     if step.node.clipped and bottom.is_in_or_on(step.base) {
-      if @lies_on(upper, lower, @find_all(leaf => leaf.is_in(step.node))) { @backdrops.push(tie) }
+      if @lies_on(upper, lower, @find_all(leaf => leaf.is_in(step.node))) { @backdrops.push(pair) }
     }
 
     walls = top.path[..depth].filter(outer => outer.is_isolated())
     if not walls.all(wall => bottom.is_in(wall.node)) { continue }
 
     if step.base.kind is :adjustment {
-      if @lies_on(upper, lower, [upper]) { @backdrops.push(tie) }
+      if @lies_on(upper, lower, [upper]) { @backdrops.push(pair) }
     } else if mixing_blend(step.base) is some(blend) {
       members = @find_all(leaf => leaf.is_in_or_on(step.base))
-      if members.has(lower) { @groupings.push(tie) }
+      if members.has(lower) { @groupings.push(pair) }
       if not @lies_on(upper, lower, members) { continue }
 
       is_confined = not walls.all(wall => @leaves[0].is_in(wall.node))
-      @backdrops.push(if is_confined { tie } else { Tie { ..tie, blend, members } })
+      @backdrops.push(if is_confined { pair } else { Pair { ..pair, blend, members } })
     }
   }
 }

@@ -7,7 +7,7 @@
 import graph { Graph, Network }
 import ./fusion { Unit }
 
-part cuts
+part blends, cuts
 
 pub type Packing { slots: List<Int>, apart: Int }
 
@@ -27,7 +27,8 @@ pub type Packer {
 
 pub type LayerCount = exactly(Int) | at_least(Int)
 
-type Role = apart | fused | fused_with_backdrop | undecided
+// An anchored unit is fused with all of its backdrop. One that's just fused may or may not be.
+type Role = apart | fused | anchored | undecided
 
 pub fn Packer.new(units: [Unit], limit: Int) -> Packer {
   beneath = Graph.of(units, (edit edges, unit) => edges.add_all(unit.beneath))
@@ -84,80 +85,22 @@ fn is_shared(slot: Int) -> Bool { slot % 2 == 1 }
 fn fused_layer_count(slots: [Int]) -> Int { ((slots.max() else 0) + 1) / 2 }
 
 fn roles_of(units: [Unit], apart: [Int]) -> List<Role> {
-  var roles = List.filled(units.size, Role.fused)
-  for unit in apart { roles[unit] = :apart }
+  with_role(List.filled(units.size, Role.fused), apart, :apart)
+}
+
+fn with_role(take roles: List<Role>, units: [Int], role: Role) -> List<Role> {
+  for unit in units { roles[unit] = role }
   roles
 }
 
 fn Role.first_slot_from(self, slot: Int) -> Int {
   fits = match self {
     :apart => not is_shared(slot)
-    :fused | :fused_with_backdrop => is_shared(slot)
+    :fused | :anchored => is_shared(slot)
     :undecided => true
   }
 
   if fits { slot } else { slot + 1 }
-}
-
-// A unit whose blend the editor applies has to stand apart, or else be fused with all its backdrop.
-// Trying both ways for each would take exponential time, so that's the last resort.
-fn Packer.settle_blends(edit self, take roles: List<Role>) -> Packing? {
-  for at, unit in @units {
-    if unit.backdrop.any(lower => roles[lower] is :apart) {
-      if roles[at] is :fused_with_backdrop { return none }
-      roles[at] = :apart
-    }
-  }
-
-  loose = try @arrange(roles)
-  stranded = find_stranded(@units, loose.slots)
-  if stranded.is_empty() { return loose }
-
-  if @tie(loose, tied_up_to(roles, roles.size - 1), stranded) is some(packing) { return packing }
-
-  forced = stranded.filter(
-    unit => @tie(loose, with_role(copy roles, unit, :fused_with_backdrop), [unit]) is none
-  )
-  if not forced.is_empty() {
-    for unit in forced { roles[unit] = :apart }
-    return @settle_blends(roles)
-  }
-
-  guessed = @first_at_odds(loose, roles, stranded)
-  before = @visits
-  if @settle_blends(with_role(copy roles, guessed, :fused_with_backdrop)) is some(packing) {
-    return packing
-  }
-
-  if @visits > @effort {
-    @is_cut_short = true
-    return none
-  }
-
-  // This only skips a try that would fail, so the packing that's found is the same.
-  roles[guessed] = :apart
-  if @is_hopeless(roles, wasted: @visits - before) { return none }
-
-  @settle_blends(roles)
-}
-
-// Returns the first blend that can't be fused with its backdrop if all those before it are. There
-// has to be one. Guessing at a harmless blend would double the work and settle nothing.
-fn Packer.first_at_odds(edit self, loose: Packing, roles: [Role], stranded: [Int]) -> Int {
-  List
-    .filled_by(roles.size, unit => unit)
-    .partition_point(last => @tie(loose, tied_up_to(roles, last), stranded) is not none)
-}
-
-fn tied_up_to(roles: [Role], last: Int) -> List<Role> {
-  List.filled_by(roles.size, unit => {
-    if unit <= last and roles[unit] is :fused { Role.fused_with_backdrop } else { roles[unit] }
-  })
-}
-
-fn with_role(take roles: List<Role>, unit: Int, role: Role) -> List<Role> {
-  roles[unit] = role
-  roles
 }
 
 // This only follows the roles, so it may leave a blend stranded.
@@ -165,46 +108,36 @@ fn Packer.arrange(edit self, roles: [Role]) -> Packing? {
   @visits += @units.size
   apart = roles.count(role => role is :apart)
   slots = try lowest_slots(@units, roles, @highest_slot(apart))
-  tied = units_where(@units.size, unit => roles[unit] is :fused_with_backdrop)
-  @raise(Packing { slots, apart }, roles, tied)
-}
-
-// This is a quick `arrange`, for roles that only tie more blends than `loose` did.
-fn Packer.tie(edit self, loose: Packing, roles: [Role], stranded: [Int]) -> Packing? {
-  @visits += @units.size
-  @raise(loose, roles, stranded)
+  anchored = units_where(@units.size, unit => roles[unit] is :anchored)
+  @raise(Packing { slots, apart }, roles, anchored)
 }
 
 // There's a unit apart between any two fused layers, so only a cycle could ask for a higher one.
 fn Packer.highest_slot(self, apart: Int) -> Int { 2 * min(apart + 1, @limit - apart) }
 
-// Brings up the backdrops of the tied blends among these units, and then all that lies on those or
-// is tied to them in turn.
+// Brings up the backdrops of the anchored blends among these units, and then all that lies on those
+// or that they're anchored to in turn.
 fn Packer.raise(self, take packing: Packing, roles: [Role], take unsettled: List<Int>) -> Packing? {
-  edit slots = packing.slots
   highest = @highest_slot(packing.apart)
   while unsettled.pop() is some(unit) {
-    slot = slots[unit]
+    slot = packing.slots[unit]
     if slot > highest { return none }
 
-    for upper in @above.successors(unit) {
-      if slots[upper] >= slot { continue }
+    for upper in @above.successors(unit) { packing.bring_up(upper, slot, roles, edit unsettled) }
+    if roles[unit] is not :anchored { continue }
 
-      slots[upper] = roles[upper].first_slot_from(slot)
-      unsettled.push(upper)
-    }
-
-    if roles[unit] is not :fused_with_backdrop { continue }
-
-    for lower in @units[unit].backdrop {
-      if slots[lower] >= slot { continue }
-
-      slots[lower] = roles[lower].first_slot_from(slot)
-      unsettled.push(lower)
-    }
+    for lower in @units[unit].backdrop { packing.bring_up(lower, slot, roles, edit unsettled) }
   }
 
   packing
+}
+
+// If the unit is lower than this slot, moves it to the first that it can take from there.
+inline fn Packing.bring_up(edit self, unit: Int, slot: Int, roles: [Role], edit moved: List<Int>) {
+  if @slots[unit] >= slot { return }
+
+  @slots[unit] = roles[unit].first_slot_from(slot)
+  moved.push(unit)
 }
 
 fn units_where(count: Int, is_wanted: fn(Int) -> Bool) -> List<Int> {
@@ -216,14 +149,7 @@ fn units_where(count: Int, is_wanted: fn(Int) -> Bool) -> List<Int> {
   found
 }
 
-// Returns the units that are fused without all of their backdrops.
-fn find_stranded(units: [Unit], slots: [Int]) -> List<Int> {
-  units_where(units.size, at => {
-    is_shared(slots[at]) and units[at].backdrop.any(lower => slots[lower] != slots[at])
-  })
-}
-
-// This ties no blend to its backdrop.
+// This anchors no blend.
 fn lowest_slots(units: [Unit], roles: [Role], highest: Int = Int.max_value()) -> List<Int>? {
   var slots = List.filled(units.size, 0)
   for at, unit in units {

@@ -63,10 +63,10 @@ fn fewest_by_trying_all(edit packer: Packer, roles: List<Role>, unit: Int) -> In
   }
 
   is_open = roles[unit] is :fused and not packer.units[unit].backdrop.is_empty()
-  ways: List<Role> = if is_open { [:apart, :fused_with_backdrop] } else { [roles[unit]] }
+  ways: List<Role> = if is_open { [:apart, :anchored] } else { [roles[unit]] }
   ways
     .filter_map(
-      role => fewest_by_trying_all(edit packer, with_role(copy roles, unit, role), unit + 1)
+      role => fewest_by_trying_all(edit packer, with_role(copy roles, [unit], role), unit + 1)
     )
     .min()
 }
@@ -90,7 +90,7 @@ test "counting cuts never rules out a packing, and mostly rules out the limit be
     units = random_units(edit rng, 18)
     roles = List.filled_by(units.size, _ => match rng.below(10) {
       0 | 1 => Role.apart
-      2 => Role.fused_with_backdrop
+      2 => Role.anchored
       else => Role.fused
     })
 
@@ -114,9 +114,7 @@ fn slots_by_rule(units: [Unit], roles: [Role]) -> List<Int>? {
       slots[at] % 2 == (if roles[at] is :apart { 1 } else { 0 })
         or units[at].beneath.any(lower => slots[lower] > slots[at])
         or any upper, unit in units {
-          roles[upper] is :fused_with_backdrop
-            and unit.backdrop.has(at)
-            and slots[upper] > slots[at]
+          roles[upper] is :anchored and unit.backdrop.has(at) and slots[upper] > slots[at]
         }
     })
 
@@ -126,16 +124,17 @@ fn slots_by_rule(units: [Unit], roles: [Role]) -> List<Int>? {
   none
 }
 
-test "tying blends puts each unit in the lowest slot that it can take" {
+test "anchoring blends puts each unit in the lowest slot that it can take" {
   for seed in 0..2_000 {
     var rng = random.new(seed)
     units = random_units(edit rng, 14)
     roles = roles_of(units, units_where(units.size, _ => rng.chance(0.2)))
     var packer = Packer(units, limit: 2 * units.size)
     loose = packer.arrange(roles) else panic("there's room")
-    tied = tied_up_to(roles, rng.below(units.size))
-    expect packer.arrange(tied)?.slots == slots_by_rule(units, tied)
-    expect packer.tie(loose, tied, find_stranded(units, loose.slots)) == packer.arrange(tied)
+    anchored = anchored_up_to(roles, rng.below(units.size))
+    expect packer.arrange(anchored)?.slots == slots_by_rule(units, anchored)
+    expect packer.rearrange(loose, anchored, find_stranded(units, loose.slots))
+      == packer.arrange(anchored)
   }
 }
 

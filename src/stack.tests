@@ -134,7 +134,7 @@ test "in larger designs too, layers overlap and act on each other just where the
       for lower in 0..upper {
         expect stack.overlap(upper, lower) == rules.overlaps.has((upper, lower))
         expect stack.effects.any(effect => stack.acts_on(effect, upper, lower))
-          == rules.backdrops.any(tie => tie.upper == upper and tie.lower == lower)
+          == rules.backdrops.any(pair => pair.upper == upper and pair.lower == lower)
       }
     }
   }

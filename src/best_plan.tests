@@ -101,9 +101,9 @@ test "a refusal is right about what limit would do" {
 }
 
 test "even in a search that's cut short, no layer is lost for less important ones" {
-  effort = each(0, 100)
+  tie_effort = each(0, 100)
   for_each_case(500, (flat, rules, target) => {
-    chosen = kept(rules, plan.fit(flat, target, effort).outputs) catch _ { return }
+    chosen = kept(rules, plan.fit(flat, target, tie_effort).outputs) catch _ { return }
     for outputs in all_valid_plans(rules, target) {
       other = kept(rules, outputs)
       for gained in other.filter(layer => not chosen.has(layer)) {

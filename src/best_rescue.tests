@@ -102,7 +102,7 @@ fn Case.revised(self, siblings: [Node], made: [Change]) -> List<Node> {
 
 fn Case.works(self, made: [Change]) -> Bool {
   flat = stack.flatten(Design { ..@source, layers: @revised(@source.layers, made) })
-  outputs = plan.fit(flat, @target, effort: 0).outputs catch _ { return false }
+  outputs = plan.fit(flat, @target, tie_effort: 0).outputs catch _ { return false }
   @wanted.all(id => outputs.any(output => output is [only] and flat.layers[only].id == id))
 }
 

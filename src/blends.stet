@@ -2,8 +2,9 @@
 // fused with all of its backdrop. One that's fused without all of it is stranded.
 part of packing
 
-// Trying both ways for each blend would take exponential time, so that's the last resort.
-fn Packer.settle_blends(edit self, take given: List<Role>) -> Packing? {
+// Returns none only if there's no way to settle them within the limit. Trying both ways for each
+// blend would take exponential time, so that's the last resort, and only it can fail with GaveUp.
+fn Packer.settle_blends(edit self, take given: List<Role>, edit budget: Budget) -> Packing? {
   roles = try follow_backdrops_apart(@units, given)
   loose = try @arrange(roles)
   stranded = find_stranded(@units, loose.slots)
@@ -13,10 +14,10 @@ fn Packer.settle_blends(edit self, take given: List<Role>) -> Packing? {
 
   unanchorable = @find_unanchorable(loose, roles, stranded)
   if not unanchorable.is_empty() {
-    return @settle_blends(with_role(roles, unanchorable, :apart))
+    return @settle_blends(with_role(roles, unanchorable, :apart), edit budget)
   }
 
-  @try_both_ways(roles, @first_at_odds(loose, roles, stranded))
+  @try_both_ways(roles, @first_at_odds(loose, roles, stranded), edit budget)
 }
 
 // A blend over a unit that's apart has to be apart too. Returns none if it's already anchored.
@@ -68,20 +69,19 @@ fn Packer.first_at_odds(edit self, loose: Packing, roles: [Role], stranded: [Int
 }
 
 // Guesses that the blend is anchored, and if that fails, that it's apart.
-fn Packer.try_both_ways(edit self, roles: [Role], blend: Int) -> Packing? {
+fn Packer.try_both_ways(edit self, roles: [Role], blend: Int, edit budget: Budget) -> Packing? {
   before = @visits
-  if @settle_blends(with_role(roles, [blend], :anchored)) is some(packing) { return packing }
-
-  if @visits > @effort {
-    @is_cut_short = true
-    return none
+  if @settle_blends(with_role(roles, [blend], :anchored), edit budget) is some(packing) {
+    return packing
   }
+
+  budget.give_up_if_spent(@visits)
 
   // This only skips a try that would fail, so the packing that's found is the same.
   second_guess = with_role(roles, [blend], :apart)
-  if @is_hopeless(second_guess, wasted: @visits - before) { return none }
+  if @is_hopeless(second_guess, edit budget, wasted: @visits - before) { return none }
 
-  @settle_blends(second_guess)
+  @settle_blends(second_guess, edit budget)
 }
 
 fn anchored_up_to(roles: [Role], last: Int) -> List<Role> {

@@ -17,12 +17,9 @@ const endless = u32(1 << 30)
 const arrangements_per_unit = 50
 
 // A count is only worth making once a failed guess has wasted more than it takes.
-fn Packer.is_hopeless(edit self, roles: [Role], wasted: Int) -> Bool {
+fn Packer.is_hopeless(self, roles: [Role], edit budget: Budget, wasted: Int) -> Bool {
   cost = arrangements_per_unit * roles.count(role => role is :apart) * @units.size
-  if wasted <= cost or @cut_visits > @effort { return false }
-
-  @cut_visits += cost
-  not @may_fit(roles)
+  wasted > cost and budget.spend_on_cuts(cost) and not @may_fit(roles)
 }
 
 // Returns false only if there's no way to settle the open blends within the limit.

@@ -7,7 +7,7 @@
 import graph { Graph, Network }
 import ./fusion { Unit }
 
-part blends, cuts
+part blends, counting, cuts
 
 pub type Packing { slots: List<Int>, apart: Int }
 
@@ -18,14 +18,7 @@ pub type Packer {
   above: Graph,
   pub readonly limit: Int,
   pub readonly visits: Int = 0,
-  cut_visits: Int = 0,  // Counting cuts is kept apart, so that it never shortens a search.
-
-  // Past this many, it makes no second try, or counts no more cuts. Only `fewest_layers` sets it.
-  effort: Int = Int.max_value(),
-  is_cut_short: Bool = false,
 }
-
-pub type LayerCount = exactly(Int) | at_least(Int)
 
 // An anchored unit is fused with all of its backdrop. One that's just fused may or may not be.
 type Role = apart | fused | anchored | undecided
@@ -41,19 +34,12 @@ pub fn pack(units: [Unit], apart: [Int], limit: Int) -> Packing? {
   packer.pack(apart)
 }
 
-pub fn Packer.pack(edit self, apart: [Int]) -> Packing? { @settle_blends(roles_of(@units, apart)) }
-
-// These units have to need more layers than `too_few`. `effort` counts visits, and not time, so
-// that a design always gets the same answer.
-pub fn fewest_layers(units: [Unit], apart: [Int], too_few: Int, effort: Int) -> LayerCount {
-  var packer = Packer { ..Packer(units, limit: too_few), effort }
-  for limit in max(apart.size, too_few + 1)..units.size {
-    packer.limit = limit
-    if packer.pack(apart) is not none { return :exactly(limit) }
-    if packer.is_cut_short { return :at_least(limit) }
+// This is exact too, however long it takes.
+pub fn Packer.pack(edit self, apart: [Int]) -> Packing? {
+  var budget = Budget { max_visits: Int.max_value() }
+  @settle_blends(roles_of(@units, apart), edit budget) catch GaveUp(_) {
+    panic("the budget has no end")
   }
-
-  :exactly(units.size)
 }
 
 // However many of the undecided units join those that are apart, the rest need this many layers.

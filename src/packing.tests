@@ -18,8 +18,8 @@ test "a unit in the middle of a pile splits it in two" {
   pile = units_of([[], [0], [1], [2], [3]])
   expect outputs_of(pile, [2], 3) == [[0, 1], [2], [3, 4]]
   expect outputs_of(pile, [2], 2) is none
-  expect fewest_layers(pile, [2], too_few: 2, effort: 0) == :exactly(3)
-  expect fewest_layers(pile, [1, 3], too_few: 1, effort: 0) == :exactly(5)
+  expect fewest_layers(pile, [2], too_few: 2, max_visits: 0) == :exactly(3)
+  expect fewest_layers(pile, [1, 3], too_few: 1, max_visits: 0) == :exactly(5)
 }
 
 test "separate piles share their fused layers" {
@@ -79,7 +79,7 @@ test "the shortcuts for blends never miss a packing" {
     var packer = Packer(units, limit: units.size)
     fewest =
       fewest_by_trying_all(edit packer, roles_of(units, apart), 0) else panic("all can be apart")
-    expect fewest_layers(units, apart, too_few: 0, effort: Int.max_value()) == :exactly(fewest)
+    expect fewest_layers(units, apart, too_few: 0, max_visits: Int.max_value()) == :exactly(fewest)
   }
 }
 
@@ -250,7 +250,7 @@ test "a count that's cut short is true, and above the limit that was too low" {
 
     fewest = 5 + crossings
     too_few = rng.below(fewest)
-    match fewest_layers(units, [1, 4], too_few, effort: rng.below(5_000)) {
+    match fewest_layers(units, [1, 4], too_few, max_visits: rng.below(5_000)) {
       :exactly(count) => { expect count == fewest }
       :at_least(count) => {
         expect too_few < count <= fewest

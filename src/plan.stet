@@ -7,10 +7,10 @@ import ./packing { LayerCount, Packer, Packing }
 import ./selection { Candidate }
 import ./stack { Stack }
 
-const default_effort = 100_000_000  // This is a search of a second or two.
+const default_tie_effort = 100_000_000  // This is a search of a second or two.
 
 // A refusal gets a few seconds to find the limit that would do.
-const counting_effort = 400_000_000
+const max_counting_visits = 400_000_000
 
 // Only `fit` can make one of these.
 pub type Plan {
@@ -26,7 +26,7 @@ pub type Refusal =
 pub fn fit(
   stack: Stack,
   editor: Editor,
-  effort: Int = default_effort,
+  tie_effort: Int = default_tie_effort,
   is_text_first: Bool = false,
 ) -> Plan {
   claim if succeeds { guarantees.all_hold(stack, editor, result.outputs) }
@@ -36,12 +36,12 @@ pub fn fit(
   required = find_required(stack, forced)
   if packing.pack(units, required, editor.max_layers) is none {
     fail Refusal.over_limit(
-      packing.fewest_layers(units, required, editor.max_layers, counting_effort)
+      packing.fewest_layers(units, required, editor.max_layers, max_counting_visits)
     )
   }
 
   choice =
-    selection.choose(units, required, find_candidates(stack, units), editor.max_layers, effort)
+    selection.choose(units, required, find_candidates(stack, units), editor.max_layers, tie_effort)
   var outputs = use_spare_layers(units, choice.apart, editor.max_layers).outputs(units)
   if is_text_first { outputs = lifting.lift_text(stack, outputs) }
   if not guarantees.are_kept(stack, editor, outputs) { panic("the plan breaks a guarantee") }

@@ -18,25 +18,26 @@ pub data Choice {
   is_best: Bool,  // This is false if the effort ran out before every tie had been tried.
 }
 
-data Search { packer: Packer, effort: Int, best: Selection, is_cut_short: Bool = false }
+data Search { packer: Packer, tie_effort: Int, best: Selection, has_skipped_ties: Bool = false }
 
-// The required units have to fit. `effort` counts visits to a unit, and not time, so that a design
-// always gets the same plan. It only limits second tries: the first choice is always completed.
+// The required units have to fit. `tie_effort` counts the packer's visits, and not time, so that a
+// design always gets the same plan. It only limits second tries: the first choice is always
+// completed.
 pub fn choose(
   units: [Unit],
   required: [Int],
   candidates: [Candidate],
   limit: Int,
-  effort: Int,
+  tie_effort: Int,
 ) -> Choice {
   if units.size <= limit {
     return Choice { apart: required + candidates.map(candidate => candidate.unit), is_best: true }
   }
 
   start = Selection { apart: required }
-  var search = Search { packer: Packer(units, limit), effort, best: start }
+  var search = Search { packer: Packer(units, limit), tie_effort, best: start }
   search.explore(start, candidates)
-  Choice { apart: search.best.apart, is_best: not search.is_cut_short }
+  Choice { apart: search.best.apart, is_best: not search.has_skipped_ties }
 }
 
 fn Search.explore(edit self, selection: Selection, candidates: [Candidate]) {
@@ -45,8 +46,8 @@ fn Search.explore(edit self, selection: Selection, candidates: [Candidate]) {
   fitting = @rank_fitting(selection, candidates)
   for at, next in fitting {
     if @upper_bound(selection, fitting[at..]) <= @best.priorities { return }
-    if at > 0 and @packer.visits >= @effort {
-      @is_cut_short = true
+    if at > 0 and @packer.visits >= @tie_effort {
+      @has_skipped_ties = true
       return
     }
 

@@ -1,11 +1,11 @@
 // Chooses among a pile of layers, each of which lies on the one before.
-fn choose_from_pile(priorities: [Int], limit: Int, effort: Int = 1_000_000) -> Choice {
+fn choose_from_pile(priorities: [Int], limit: Int, tie_effort: Int = 1_000_000) -> Choice {
   units = List.filled_by(priorities.size, at => {
     Unit { layers: [at], beneath: if at == 0 { [] } else { [at - 1] } }
   })
 
   candidates = List.filled_by(units.size, unit => Candidate { unit, priority: priorities[unit] })
-  choice = choose(units, [], candidates, limit, effort)
+  choice = choose(units, [], candidates, limit, tie_effort)
   Choice { ..choice, apart: choice.apart.sorted() }
 }
 
@@ -32,6 +32,6 @@ test "a tie is settled by the lesser layers, when it makes no other difference" 
 }
 
 test "with no effort to spare, the first choice is completed and isn't called the best" {
-  expect choose_from_pile([0, 0, 5, 5, 5, 0, 0, 5, 0, 0], 5, effort: 0)
+  expect choose_from_pile([0, 0, 5, 5, 5, 0, 0, 5, 0, 0], 5, tie_effort: 0)
     == Choice { apart: [4, 7], is_best: false }
 }

@@ -20,8 +20,11 @@ pub type Packer {
   pub readonly visits: Int = 0,
 }
 
+// The slots that a unit may take. Only a lower bound lets one take either kind.
+type SlotKind = own | shared | either
+
 // An anchored unit is fused with all of its backdrop. One that's just fused may or may not be.
-type Role = apart | fused | anchored | undecided
+type Role = apart | fused | anchored
 
 pub fn Packer.new(units: [Unit], limit: Int) -> Packer {
   beneath = Graph.of(units, (edit edges, unit) => edges.add_all(unit.beneath))
@@ -44,9 +47,9 @@ pub fn Packer.pack(edit self, apart: [Int]) -> Packing? {
 
 // However many of the undecided units join those that are apart, the rest need this many layers.
 pub fn fewest_fused_layers(units: [Unit], apart: [Int], undecided: [Int]) -> Int {
-  var roles = roles_of(units, apart)
-  for unit in undecided { roles[unit] = :undecided }
-  fused_layer_count(lowest_slots(units, roles) else panic("no slot is too high"))
+  var kinds = roles_of(units, apart).map(role => role.slot_kind())
+  for unit in undecided { kinds[unit] = :either }
+  fused_layer_count(lowest_slots(units, unit => kinds[unit]) else panic("no slot is too high"))
 }
 
 pub fn Packing.layer_count(self) -> Int { @apart + fused_layer_count(@slots) }
@@ -79,11 +82,15 @@ fn with_role(take roles: List<Role>, units: [Int], role: Role) -> List<Role> {
   roles
 }
 
-fn Role.first_slot_from(self, slot: Int) -> Int {
+fn Role.slot_kind(self) -> SlotKind {
+  if self is :apart { :own } else { :shared }
+}
+
+fn SlotKind.first_slot_from(self, slot: Int) -> Int {
   fits = match self {
-    :apart => not is_shared(slot)
-    :fused | :anchored => is_shared(slot)
-    :undecided => true
+    :own => not is_shared(slot)
+    :shared => is_shared(slot)
+    :either => true
   }
 
   if fits { slot } else { slot + 1 }
@@ -93,7 +100,7 @@ fn Role.first_slot_from(self, slot: Int) -> Int {
 fn Packer.arrange(edit self, roles: [Role]) -> Packing? {
   @visits += @units.size
   apart = roles.count(role => role is :apart)
-  slots = try lowest_slots(@units, roles, @highest_slot(apart))
+  slots = try lowest_slots(@units, unit => roles[unit].slot_kind(), @highest_slot(apart))
   anchored = units_where(@units.size, unit => roles[unit] is :anchored)
   @raise(Packing { slots, apart }, roles, anchored)
 }
@@ -122,7 +129,7 @@ fn Packer.raise(self, take packing: Packing, roles: [Role], take unsettled: List
 inline fn Packing.bring_up(edit self, unit: Int, slot: Int, roles: [Role], edit moved: List<Int>) {
   if @slots[unit] >= slot { return }
 
-  @slots[unit] = roles[unit].first_slot_from(slot)
+  @slots[unit] = roles[unit].slot_kind().first_slot_from(slot)
   moved.push(unit)
 }
 
@@ -136,12 +143,16 @@ fn units_where(count: Int, is_wanted: fn(Int) -> Bool) -> List<Int> {
 }
 
 // This anchors no blend.
-fn lowest_slots(units: [Unit], roles: [Role], highest: Int = Int.max_value()) -> List<Int>? {
+fn lowest_slots(
+  units: [Unit],
+  kind_of: fn(Int) -> SlotKind,
+  highest: Int = Int.max_value(),
+) -> List<Int>? {
   var slots = List.filled(units.size, 0)
   for at, unit in units {
     var slot = 0
     for lower in unit.beneath { slot = max(slot, slots[lower]) }
-    slots[at] = roles[at].first_slot_from(slot)
+    slots[at] = kind_of(at).first_slot_from(slot)
     if slots[at] > highest { return none }
   }
 

@@ -33,13 +33,7 @@ pub fn fit(
 
   forced = fusion.fuse(stack, editor)
   units = forced.units
-  required = find_required(stack, forced)
-  if packing.pack(units, required, editor.max_layers) is none {
-    fail Refusal.over_limit(
-      packing.fewest_layers(units, required, editor.max_layers, max_counting_visits)
-    )
-  }
-
+  required = fit_required(stack, editor, forced)
   choice =
     selection.choose(units, required, find_candidates(stack, units), editor.max_layers, tie_effort)
   var outputs = use_spare_layers(units, choice.apart, editor.max_layers).outputs(units)
@@ -49,11 +43,30 @@ pub fn fit(
   Plan { outputs, bonds: forced.bonds, is_best: choice.is_best }
 }
 
-// Whether `fit` would succeed. This is much quicker, since it doesn't choose what else to keep.
+// Fails with the refusal that `fit` would give. This is much quicker, since it doesn't choose what
+// else to keep.
+pub fn check_fit(stack: Stack, editor: Editor) {
+  _ = fit_required(stack, editor, fusion.fuse(stack, editor))
+}
+
+// Whether `fit` would succeed. This is quicker still, since it doesn't count the layers for a
+// refusal.
 pub fn can_fit(stack: Stack, editor: Editor) -> Bool {
   forced = fusion.fuse(stack, editor)
   required = find_required(stack, forced) catch _ { return false }
   packing.pack(forced.units, required, editor.max_layers) is not none
+}
+
+// Returns the required layers' units, or fails if they can't all stay editable within the limit.
+fn fit_required(stack: Stack, editor: Editor, forced: Fusion) -> List<Int> {
+  required = find_required(stack, forced)
+  if packing.pack(forced.units, required, editor.max_layers) is none {
+    fail Refusal.over_limit(
+      packing.fewest_layers(forced.units, required, editor.max_layers, max_counting_visits)
+    )
+  }
+
+  required
 }
 
 // Returns the required layers' units, or fails if no limit would keep them all editable.

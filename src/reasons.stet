@@ -22,9 +22,7 @@ pub fn for_refusal(
   match refusal {
     :never_editable(layers, bonds) => {
       reasons = Reasons { stack, editor, bonds, blames_opacity }
-      layers.map(
-        layer => "{reasons.name(layer)} is required to stay editable, but {reasons.for_loss(layer)}"
-      )
+      layers.map(layer => for_required(stack.layers[layer], reasons.for_loss(layer)))
     }
     :over_limit(needed) => {
       names = stack.layers.filter(layer => layer.is_required).map(layer => json.quote(layer.id))
@@ -38,6 +36,11 @@ pub fn for_refusal(
       ]
     }
   }
+}
+
+// A refusal's line for a required layer that no limit would keep editable.
+pub fn for_required(layer: Layer, obstacle: Str) -> Text {
+  "{json.quote(layer.id)} is required to stay editable, but {obstacle}"
 }
 
 // The layer has to be one that didn't stay as it was.

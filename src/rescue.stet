@@ -7,7 +7,6 @@
 import ./changes { Change, Clipping }
 import ./design { Design, Node }
 import ./editor { Editor }
-import ./fusion { Bond }
 import ./handoff { Handoff }
 import ./plan
 import ./promises
@@ -32,7 +31,7 @@ pub fn advise(source: Design, named: [Text], editor: Editor) -> Advice {
 
   var marked = copy source
   change_all(edit marked.layers, node => node.required = node.required or named.has(node.id))
-  check_alone(marked, editor)
+  check_alone(marked)
   gentlest = find_gentlest(copy marked, editor)
   Advice { revised: changes.revise(marked, gentlest), changes: gentlest }
 }
@@ -72,17 +71,14 @@ fn change_all(edit siblings: List<Node>, change: fn(edit Node)) {
 
 // Fails if a wanted layer would be rendered even by itself. The search mustn't meet such a layer:
 // if it's clipped to a finish, hiding that would hide it too, and the design would seem to fit.
-fn check_alone(marked: Design, editor: Editor) {
-  flat = stack.flatten(marked)
-  var lost = List<Int>()
-  for position, layer in flat.layers {
-    if layer.is_required and not layer.can_stay_editable() { lost.push(position) }
-  }
-
+fn check_alone(marked: Design) {
+  lost = stack.flatten(marked).layers
+    .filter(layer => layer.is_required and not layer.can_stay_editable())
   if lost.is_empty() { return }
 
-  no_bonds: List<Bond?> = List.filled(flat.layers.size, none)
-  fail Hopeless { reasons: reasons.for_refusal(:never_editable(lost, no_bonds), flat, editor) }
+  fail Hopeless {
+    reasons: lost.map(layer => reasons.for_required(layer, reasons.for_rendering(layer))),
+  }
 }
 
 data Trial { marked: read Design, editor: read Editor, harshest: [Change] }
@@ -94,7 +90,7 @@ fn find_gentlest(take marked: Design, editor: Editor) -> List<Change> {
 
   ladders = changes.ladders(marked.layers)
   harshest = ladders.map(ladder => ladder[ladder.size - 1])
-  check_fit(changes.revise(marked, harshest), editor)
+  check_harshest(changes.revise(marked, harshest), editor)
 
   trial = Trial { marked, editor, harshest }
   var settled = List<Change>()
@@ -143,13 +139,9 @@ fn Trial.works(self, tried: [Change]) -> Bool {
 }
 
 // Whatever is still in the way after the harshest changes is something that none can remove.
-fn check_fit(harshest: Design, editor: Editor) {
+fn check_harshest(harshest: Design, editor: Editor) {
   flat = stack.flatten(harshest)
-  if plan.can_fit(flat, editor) { return }
-
-  _ = plan.fit(flat, editor) catch refusal {
+  plan.check_fit(flat, editor) catch refusal {
     fail Hopeless { reasons: reasons.for_refusal(refusal, flat, editor, blames_opacity: false) }
   }
-
-  panic("a design that can't fit is refused")
 }

@@ -1,6 +1,6 @@
 // Compares a rescue with trying changes as the artist would, by the rules in README.md. It shares
-// no code with changes.stet or rescue.stet, on purpose. Whether changes work is for a plain run to
-// say.
+// no code with changes.stet, gentlest.stet or rescue.stet, on purpose. Whether changes work is for
+// a plain run to say.
 import random
 import ./changes { Change }
 import ./design { Blend, Design, Node }

@@ -10,6 +10,8 @@ pub data Change { id: Text, remedy: Remedy }
 // The ways to change one thing, from the gentlest to the harshest. At most one of them is made.
 pub type Ladder = List<Change> where not it.is_empty()
 
+pub fn harshest(ladder: Ladder) -> Change { ladder[ladder.size - 1] }
+
 pub fn Change.describe(self) -> Text {
   name = quote(@id)
   match @remedy {
@@ -61,27 +63,6 @@ pub fn ladders(siblings: [Node]) -> List<Ladder> {
     }
 
     found.append(ladders(node.layers))
-  }
-
-  found
-}
-
-// A group that passes through once all of these finishes, which are clipped to it, are hidden.
-pub data Clipping { group: Node, finishes: List<Text> }
-
-// Returns those whose group is this node, is around it or is its base, from the innermost. Only the
-// finishes that come after the node count.
-pub fn clippings_around(siblings: [Node], id: Str) -> List<Clipping> {
-  at = siblings.find_where(node => node.is_or_holds(id)) else return []
-  base = siblings[..at + 1].last_where(node => not node.clipped) else panic("it has no base")
-  above = siblings[at + 1..]
-  finishes = above[..above.find_where(node => not node.clipped) else above.size]
-    .filter(node => node.visible)
-    .map(node => node.id)
-
-  var found = clippings_around(base.layers, id)
-  if base.blend_mode() is :pass_through and not finishes.is_empty() {
-    found.push(Clipping { group: base, finishes })
   }
 
   found

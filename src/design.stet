@@ -104,6 +104,14 @@ pub fn Node.is_or_holds(self, id: Str) -> Bool {
   @id == id or @layers.any(inner => inner.is_or_holds(id))
 }
 
+// Changes each layer and group, at any depth.
+pub fn change_all(edit siblings: List<Node>, change: fn(edit Node)) {
+  for edit node in siblings {
+    change(edit node)
+    change_all(edit node.layers, change)
+  }
+}
+
 // The ids of all the layers in these nodes, at any depth, whether they're visible or not.
 pub spec fn layer_ids(siblings: [Node]) -> [Text] { siblings.flat_map(node => node.layer_ids()) }
 

@@ -1,12 +1,8 @@
 // Works out what the artist should change so that the wanted layers stay editable.
-//
-// The harshest changes leave no effect at all, so if any changes work, they do. The top of a ladder
-// only takes away, with one exception: hiding the last finish that's clipped to a group lets the
-// effects in that group out. Lowering has no such order, since a finish can do more harm further
-// down, and so every rung is tried.
-import ./changes { Change, Clipping }
-import ./design { Design, Node }
+import ./changes { Change }
+import ./design { Design }
 import ./editor { Editor }
+import ./gentlest
 import ./handoff { Handoff }
 import ./plan
 import ./promises
@@ -30,10 +26,17 @@ pub fn advise(source: Design, named: [Text], editor: Editor) -> Advice {
   check_names(source, named)
 
   var marked = copy source
-  change_all(edit marked.layers, node => node.required = node.required or named.has(node.id))
+  design.change_all(edit marked.layers, node => node.required = node.required or named.has(node.id))
   check_alone(marked)
-  gentlest = find_gentlest(copy marked, editor)
-  Advice { revised: changes.revise(marked, gentlest), changes: gentlest }
+
+  // Each try copies the design, and content can be large.
+  var bare = copy marked
+  design.change_all(edit bare.layers, node => node.content = none)
+
+  ladders = changes.ladders(bare.layers)
+  check_harshest(changes.revise(bare, ladders.map(changes.harshest)), editor)
+  advised = gentlest.find(bare, ladders, editor)
+  Advice { revised: changes.revise(marked, advised), changes: advised }
 }
 
 // The last word on advice, given the design as it came and the handoff of its revision.
@@ -62,13 +65,6 @@ fn check_names(source: Design, named: [Text]) {
   }
 }
 
-fn change_all(edit siblings: List<Node>, change: fn(edit Node)) {
-  for edit node in siblings {
-    change(edit node)
-    change_all(edit node.layers, change)
-  }
-}
-
 // Fails if a wanted layer would be rendered even by itself. The search mustn't meet such a layer:
 // if it's clipped to a finish, hiding that would hide it too, and the design would seem to fit.
 fn check_alone(marked: Design) {
@@ -79,63 +75,6 @@ fn check_alone(marked: Design) {
   fail Hopeless {
     reasons: lost.map(layer => reasons.for_required(layer, reasons.for_rendering(layer))),
   }
-}
-
-data Trial { marked: read Design, editor: read Editor, harshest: [Change] }
-
-// Settles each ladder in turn, on the gentlest rung that the later ones can still make work.
-fn find_gentlest(take marked: Design, editor: Editor) -> List<Change> {
-  // Each try copies the design, and content can be large.
-  change_all(edit marked.layers, node => node.content = none)
-
-  ladders = changes.ladders(marked.layers)
-  harshest = ladders.map(ladder => ladder[ladder.size - 1])
-  check_harshest(changes.revise(marked, harshest), editor)
-
-  trial = Trial { marked, editor, harshest }
-  var settled = List<Change>()
-  for at, ladder in ladders {
-    later = harshest[at + 1..]
-    clippings = changes.clippings_around(marked.layers, ladder[0].id)
-    if trial.can_work((copy settled) + later, clippings) { continue }
-
-    gentlest =
-      ladder.first_where(change => trial.can_work((copy settled) + [change] + later, clippings))
-    settled.push(gentlest else panic("one of them has already worked"))
-  }
-
-  settled
-}
-
-// Whether the changes work as they are, or if some of these groups keep a finish that isolates
-// them.
-fn Trial.can_work(self, tried: [Change], clippings: [Clipping]) -> Bool {
-  if @works(tried) { return true }
-
-  for at, clipping in clippings {
-    if not @works_inside(clipping.group, tried) { continue }
-
-    for finish in clipping.finishes {
-      spared = tried.filter(change => change.id != finish)
-      if @can_work(spared, clippings[at + 1..]) { return true }
-    }
-  }
-
-  false
-}
-
-// Whether the changes in a group work if it's isolated for free, and all else is at its harshest.
-// If not, that saves trying every set of the groups around it.
-fn Trial.works_inside(self, group: Node, tried: [Change]) -> Bool {
-  @works(
-    tried.filter(change => group.is_or_holds(change.id))
-      + @harshest.filter(change => not group.is_or_holds(change.id))
-      + [Change { id: group.id, remedy: :normal_blend }]
-  )
-}
-
-fn Trial.works(self, tried: [Change]) -> Bool {
-  plan.can_fit(stack.flatten(changes.revise(@marked, tried)), @editor)
 }
 
 // Whatever is still in the way after the harshest changes is something that none can remove.

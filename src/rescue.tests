@@ -1,4 +1,4 @@
-import ./design { Blend }
+import ./design { Blend, Node }
 import ./editor { LayerLimit }
 import ./sketch {
   adjustment, blended, clipped, design_of, faded, group, hidden, image, masked, opaque, required,

@@ -1,4 +1,5 @@
 // Rectangles of pixels, which are all that the planner knows about where a layer paints.
+import ./visibility
 
 // The right and bottom edges are outside the area. It's empty unless they're past the other two.
 pub data Area { left: Int, top: Int, right: Int, bottom: Int }
@@ -51,6 +52,20 @@ pub fn Area.hull(self, other: Area) -> Area {
     right: max(@right, other.right),
     bottom: max(@bottom, other.bottom),
   }
+}
+
+pub fn hull_of(areas: [Area]) -> Area {
+  claim result == visibility.box_around(areas)
+  claim every part in areas {
+    every x: Int, y: Int {
+      if part.has_pixel(x, y) { result.has_pixel(x, y) }
+    }
+  }
+
+  var hull = nowhere
+  for part in areas { hull = hull.hull(part) }
+
+  hull
 }
 
 pub fn Area.overlaps(self, other: Area) -> Bool {

@@ -113,9 +113,7 @@ fn Change.make(self, edit siblings: List<Node>) {
 // Moves a base, with all that's clipped to it, to just beneath a lower sibling.
 fn lower(edit siblings: List<Node>, base: Int, sibling: Str) {
   landing = siblings.find_where(node => node.id == sibling) else panic("it isn't a sibling")
-  var end = base + 1
-  while end < siblings.size and siblings[end].clipped { end += 1 }
-
+  end = design.end_of_clipped(siblings, base)
   for offset in 0..end - base {
     moved = siblings.remove(base + offset)
     siblings.insert(landing + offset, moved)

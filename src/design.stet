@@ -104,6 +104,18 @@ pub fn Node.is_or_holds(self, id: Str) -> Bool {
   @id == id or @layers.any(inner => inner.is_or_holds(id))
 }
 
+// Returns where the run of clipped siblings just above this one ends.
+pub fn end_of_clipped(siblings: [Node], at: Int) -> Int {
+  require 0 <= at < siblings.size
+  claim at < result <= siblings.size
+  claim every above in at + 1..result { siblings[above].clipped }
+  claim result == siblings.size or not siblings[result].clipped
+
+  var end = at + 1
+  while end < siblings.size and siblings[end].clipped { end += 1 }
+  end
+}
+
 // Changes each layer and group, at any depth.
 pub fn change_all(edit siblings: List<Node>, change: fn(edit Node)) {
   for edit node in siblings {

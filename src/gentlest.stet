@@ -95,8 +95,7 @@ fn sparing(finish: Str, picks: Picks) -> Picks {
 fn isolated_bases_around(siblings: [Node], id: Str) -> List<IsolatedBase> {
   at = siblings.find_where(node => node.is_or_holds(id)) else return []
   base = siblings[..at + 1].last_where(node => not node.clipped) else panic("it has no base")
-  above = siblings[at + 1..]
-  finishes = above[..above.find_where(node => not node.clipped) else above.size]
+  finishes = siblings[at + 1..design.end_of_clipped(siblings, at)]
     .filter(node => node.visible)
     .map(node => node.id)
 

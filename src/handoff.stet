@@ -150,9 +150,7 @@ fn render_of(output: [Int], stack: Stack, earlier: [Render]) -> Render {
     id.add("_")
   }
 
-  var hull = area.nowhere
-  for position in output { hull = hull.hull(stack.layers[position].area) }
-
+  hull = area.hull_of(output.map(position => stack.layers[position].area))
   bounds = Bounds {
     x: i32(hull.left),
     y: i32(hull.top),

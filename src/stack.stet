@@ -245,9 +245,7 @@ fn Stack.add_siblings(edit self, siblings: [Node], setting: Setting) {
           or features.is_below(feature, siblings, at, setting.site(old self)))
     }
 
-    var end = at + 1
-    while end < siblings.size and siblings[end].clipped { end += 1 }
-
+    end = design.end_of_clipped(siblings, at)
     proof visibility.by_bases(siblings, at, end, setting.around())
     @add_base(siblings[at], siblings[at + 1..end], setting)
     at = end
@@ -307,23 +305,14 @@ fn Setting.clipped_to(self, base: [Layer], floor: Size) -> Setting {
 
   Setting {
     ..self,
-    window: hull_of(base.map(layer => layer.area)),
+    window: area.hull_of(base.map(layer => layer.area)),
     unclipped: List.filled_by(
       @unclipped.size,
-      depth => hull_of(base.map(layer => layer.unclipped[depth])),
+      depth => area.hull_of(base.map(layer => layer.unclipped[depth])),
     ),
     floor,
     is_clipped: true,
   }
-}
-
-fn hull_of(areas: [Area]) -> Area {
-  claim result == visibility.box_around(areas)
-
-  var hull = area.nowhere
-  for part in areas { hull = hull.hull(part) }
-
-  hull
 }
 
 // A group is isolated if it's clipped, or if anything visible is clipped to it.

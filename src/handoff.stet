@@ -6,7 +6,7 @@ import ./design { Blend, Bounds, Canvas, Kind }
 import ./editor { Editor }
 import ./plan { Plan }
 import ./reasons { Reasons }
-import ./stack { Base, Layer, Stack }
+import ./stack { IsolatedBase, Layer, Stack }
 
 pub data Handoff {
   document: Document,
@@ -158,7 +158,8 @@ fn render_of(output: [Int], stack: Stack, earlier: [Render]) -> Render {
     height: u32(hull.bottom - hull.top),
   }
 
-  leaking = stack.bases.filter(base => would_leak(base, output, stack)).map(base => base.owner)
+  leaking =
+    stack.isolated_bases.filter(base => would_leak(base, output, stack)).map(base => base.owner)
   Render {
     id,
     bounds,
@@ -169,7 +170,7 @@ fn render_of(output: [Int], stack: Stack, earlier: [Render]) -> Render {
 
 // A render that hides all that's clipped to a group lets it pass through. That matters if it has
 // one of the group's effects, and a layer beneath the group.
-fn would_leak(base: Base, output: [Int], stack: Stack) -> Bool {
+fn would_leak(base: IsolatedBase, output: [Int], stack: Stack) -> Bool {
   output.any(layer => layer < base.start)
     and not output.any(layer => base.end <= layer < base.clipped_end)
     and stack.effects.any(effect => {

@@ -18,7 +18,7 @@ pub data Layer {
 
   // For each clipped group around it, from the outermost: its area as that group is painted, before
   // the group meets its base.
-  unclipped: List<Area>,
+  areas_before_clipping: List<Area>,
 
   // These three include what the layer's groups do to it.
   opacity: F64,
@@ -37,13 +37,13 @@ pub data Fade { owner: Text, start: Size, end: Size }
 
 // A group in start..end that would pass through, but for the layers in end..clipped_end that are
 // clipped to it.
-pub data Base { owner: Text, start: Size, end: Size, clipped_end: Size }
+pub data IsolatedBase { owner: Text, start: Size, end: Size, clipped_end: Size }
 
 pub data Stack {
   layers: List<Layer> = [],
   effects: List<Effect> = [],
   fades: List<Fade> = [],
-  bases: List<Base> = [],
+  isolated_bases: List<IsolatedBase> = [],
   solids: List<Size> = [],  // These hide what's beneath their areas, until a group fades them.
   hidden: List<Text> = [],
 }
@@ -51,7 +51,7 @@ pub data Stack {
 // What a node inherits from the groups around it.
 data Setting {
   window: Area,
-  unclipped: List<Area> = [],
+  windows_before_clipping: List<Area> = [],  // One for each clipped group, as in a Layer.
   floor: Size = 0,
   opacity: F64 = 1.0,
   is_masked: Bool = false,
@@ -65,10 +65,16 @@ pub fn Layer.can_stay_editable(self) -> Bool {
   not @is_clipped and @kind is not :adjustment and (not @is_masked or @kind is :image)
 }
 
-// A blur in a clipped group can spread onto the base what lies beside it. The lower layer has to be
-// one that this adjustment reaches down to.
-fn Layer.reads_unclipped(self, lower: Layer) -> Bool {
-  @unclipped.last() is some(own) and own.overlaps(lower.unclipped[@unclipped.size - 1])
+// A blur in a clipped group can spread onto the base what lies beside it, so the two layers are
+// compared as the innermost such group is painted.
+//
+// The lower layer has to be one that this adjustment reaches down to. A clipped group is isolated,
+// so that layer is in all the same clipped groups, and one depth means the same group in both
+// lists.
+fn Layer.reads_before_clipping(self, lower: Layer) -> Bool {
+  own = @areas_before_clipping.last() else return false
+  depth = @areas_before_clipping.size - 1
+  own.overlaps(lower.areas_before_clipping[depth])
 }
 
 spec fn Stack.shows(self, layer: Int, x: Int, y: Int) -> Bool {
@@ -111,7 +117,9 @@ pub fn Stack.acts_on(self, effect: Effect, upper: Int, lower: Int) -> Bool {
   claim result == @blends_into(effect, upper, lower)
 
   if not (effect.floor <= lower < effect.start <= upper < effect.end) { return false }
-  if effect.action is :adjust and @layers[upper].reads_unclipped(@layers[lower]) { return true }
+  if effect.action is :adjust and @layers[upper].reads_before_clipping(@layers[lower]) {
+    return true
+  }
 
   common = @layers[upper].area.intersection(@layers[lower].area)
   not common.is_empty() and not @hides(common, lower, effect.start)
@@ -213,7 +221,7 @@ proof fn softens_alike(stack: Stack, design: Design, layer: Int) {
 spec fn Setting.around(self) -> Surroundings {
   Surroundings {
     window: @window,
-    unclipped: @unclipped,
+    windows_before_clipping: @windows_before_clipping,
     opacity: @opacity,
     is_masked: @is_masked,
     is_clipped: @is_clipped,
@@ -284,7 +292,7 @@ fn Stack.add_base(edit self, base: Node, clipped: [Node], setting: Setting) {
     first = @layers.size
     var inner = copy on_base
     if node.kind is :group {
-      inner.unclipped.push(setting.unclipped.last() else setting.window)
+      inner.windows_before_clipping.push(setting.windows_before_clipping.last() else setting.window)
     }
 
     @add_node(node, inner, is_in_clipping: true)
@@ -292,7 +300,7 @@ fn Stack.add_base(edit self, base: Node, clipped: [Node], setting: Setting) {
   }
 
   if is_in_clipping and base.blend_mode() is :pass_through {
-    @bases.push(Base { owner: base.id, start, end, clipped_end: @layers.size })
+    @isolated_bases.push(IsolatedBase { owner: base.id, start, end, clipped_end: @layers.size })
   }
 
   if base.blend_mode().mixes() and base.kind is not :adjustment {
@@ -306,9 +314,9 @@ fn Setting.clipped_to(self, base: [Layer], floor: Size) -> Setting {
   Setting {
     ..self,
     window: area.hull_of(base.map(layer => layer.area)),
-    unclipped: List.filled_by(
-      @unclipped.size,
-      depth => area.hull_of(base.map(layer => layer.unclipped[depth])),
+    windows_before_clipping: List.filled_by(
+      @windows_before_clipping.size,
+      depth => area.hull_of(base.map(layer => layer.areas_before_clipping[depth])),
     ),
     floor,
     is_clipped: true,
@@ -348,7 +356,7 @@ fn Setting.inside(self, node: Node) -> Setting {
   Setting {
     ..self,
     window: crop(@window, node),
-    unclipped: @unclipped.map(window => crop(window, node)),
+    windows_before_clipping: @windows_before_clipping.map(window => crop(window, node)),
     opacity: @opacity * node.opacity,
     is_masked: @is_masked or node.mask is not none,
     is_blended: @is_blended or node.blend_mode().mixes(),
@@ -371,7 +379,7 @@ fn Stack.add_layer(edit self, node: Node, setting: Setting) {
     priority: node.priority,
     is_required: node.required,
     area: setting.window,
-    unclipped: setting.unclipped,
+    areas_before_clipping: setting.windows_before_clipping,
     opacity: setting.opacity,
     is_masked: setting.is_masked,
     is_clipped: setting.is_clipped,

@@ -7,7 +7,7 @@ import ./stack { Layer }
 // What the canvas, the groups around a node and its clipping do to it.
 pub data Surroundings {
   window: Area,
-  unclipped: List<Area> = [],  // The window inside each clipped group, from the outermost.
+  windows_before_clipping: List<Area> = [],  // One for each clipped group, outermost first.
   opacity: F64 = 1.0,
   is_masked: Bool = false,
   is_clipped: Bool = false,
@@ -29,9 +29,10 @@ pub spec fn shows(visible: [Layer], position: Int, x: Int, y: Int) -> Bool {
 pub spec fn meet_in_clipped_group(visible: [Layer], upper: Int, lower: Int) -> Bool {
   top = visible.get(upper) else return false
   bottom = visible.get(lower) else return false
-  depth = top.unclipped.size - 1
-  0 <= depth < bottom.unclipped.size and any x: Int, y: Int {
-    top.unclipped[depth].has_pixel(x, y) and bottom.unclipped[depth].has_pixel(x, y)
+  depth = top.areas_before_clipping.size - 1
+  0 <= depth < bottom.areas_before_clipping.size and any x: Int, y: Int {
+    top.areas_before_clipping[depth].has_pixel(x, y)
+      and bottom.areas_before_clipping[depth].has_pixel(x, y)
   }
 }
 
@@ -77,7 +78,7 @@ pub spec fn visible_in(node: Node, around: Surroundings) -> [Layer] {
       priority: node.priority,
       is_required: node.required,
       area: inner.window,
-      unclipped: inner.unclipped,
+      areas_before_clipping: inner.windows_before_clipping,
       opacity: inner.opacity,
       is_masked: inner.is_masked,
       is_clipped: inner.is_clipped,
@@ -88,7 +89,9 @@ pub spec fn visible_in(node: Node, around: Surroundings) -> [Layer] {
 pub spec fn Surroundings.within(self, node: Node) -> Surroundings {
   Surroundings {
     window: cropped(cropped(@window, node.bounds), node.mask?.bounds),
-    unclipped: @unclipped.map(window => cropped(cropped(window, node.bounds), node.mask?.bounds)),
+    windows_before_clipping: @windows_before_clipping.map(
+      window => cropped(cropped(window, node.bounds), node.mask?.bounds)
+    ),
     opacity: @opacity * node.opacity,
     is_masked: @is_masked or node.mask is not none,
     is_clipped: @is_clipped,
@@ -105,18 +108,24 @@ pub spec fn Surroundings.of_clipped(self, node: Node, base: [Layer]) -> Surround
   inner = @on_base(base)
 
   // No design gets there, but a List has a limit.
-  is_full = inner.unclipped.size == Size.max_items()
+  is_full = inner.windows_before_clipping.size == Size.max_items()
   if node.kind is not :group or is_full { return inner }
-  Surroundings { ..inner, unclipped: inner.unclipped + [@unclipped.last() else @window] }
+  Surroundings {
+    ..inner,
+    windows_before_clipping: inner.windows_before_clipping
+      + [@windows_before_clipping.last() else @window],
+  }
 }
 
 pub spec fn Surroundings.on_base(self, base: [Layer]) -> Surroundings {
   Surroundings {
     ..self,
     window: box_around(base.map(layer => layer.area)),
-    unclipped: List.filled_by(
-      @unclipped.size,
-      depth => box_around(base.map(layer => layer.unclipped.get(depth) else area.nowhere)),
+    windows_before_clipping: List.filled_by(
+      @windows_before_clipping.size,
+      depth => box_around(
+        base.map(layer => layer.areas_before_clipping.get(depth) else area.nowhere)
+      ),
     ),
     is_clipped: true,
   }

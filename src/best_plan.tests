@@ -1,6 +1,7 @@
 // Compares the planner with trying every way to deal a small design's layers into output layers.
 import ./design { Blend }
 import ./editor { Editor }
+import ./flattening { flatten }
 import ./guarantees
 import ./judge { Judge }
 import ./plan
@@ -54,10 +55,7 @@ fn for_each_case(count: Int, check: fn(Stack, Judge, Editor)) {
   for seed in 0..count {
     blends: List<Blend> = if seed % 3 == 0 { [] } else { [:multiply, :screen] }
     source = sketch.random_design(u64(seed), 6)
-    check(stack.flatten(source), judge.judge_of(source), Editor {
-      max_layers: 1 + seed % 5,
-      blends,
-    })
+    check(flatten(source), judge.judge_of(source), Editor { max_layers: 1 + seed % 5, blends })
   }
 }
 

@@ -5,10 +5,10 @@ import random
 import ./changes { Change }
 import ./design { Blend, Design, Node }
 import ./editor { Editor }
+import ./flattening { flatten }
 import ./plan
 import ./rescue
 import ./sketch
-import ./stack
 
 data Case { source: Design, named: List<Text>, wanted: List<Text>, target: Editor }
 
@@ -101,7 +101,7 @@ fn Case.revised(self, siblings: [Node], made: [Change]) -> List<Node> {
 }
 
 fn Case.works(self, made: [Change]) -> Bool {
-  flat = stack.flatten(Design { ..@source, layers: @revised(@source.layers, made) })
+  flat = flatten(Design { ..@source, layers: @revised(@source.layers, made) })
   outputs = plan.fit(flat, @target, tie_effort: 0).outputs catch _ { return false }
   @wanted.all(id => outputs.any(output => output is [only] and flat.layers[only].id == id))
 }

@@ -1,8 +1,9 @@
 import ./design { Blend, Node }
+import ./flattening { flatten }
 import ./sketch { adjustment, blended, clipped, design_of, faded, group, image, masked, opaque }
 
 fn fusion_of(layers: [Node], blends: [Blend] = []) -> Fusion {
-  fuse(stack.flatten(design_of(layers)), Editor { max_layers: 12, blends })
+  fuse(flatten(design_of(layers)), Editor { max_layers: 12, blends })
 }
 
 fn units_of(layers: [Node], blends: [Blend] = []) -> List<List<Int>> {

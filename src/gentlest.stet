@@ -13,8 +13,8 @@
 import ./changes { Change, Ladder }
 import ./design { Design, Node }
 import ./editor { Editor }
+import ./flattening { flatten }
 import ./plan
-import ./stack
 
 // The change that's made from each ladder, if any. So they're in the order that `revise` needs.
 type Picks = List<Change?>
@@ -75,7 +75,7 @@ fn Search.could_isolation_help(self, group: Node, picks: Picks) -> Bool {
 
 fn Search.revised(self, picks: Picks) -> Design { changes.revise(@marked, changes_in(picks)) }
 
-fn Search.fits(self, revised: Design) -> Bool { plan.can_fit(stack.flatten(revised), @editor) }
+fn Search.fits(self, revised: Design) -> Bool { plan.can_fit(flatten(revised), @editor) }
 
 fn changes_in(picks: Picks) -> List<Change> { picks.filter_map(pick => pick) }
 

@@ -1,8 +1,9 @@
 import ./design { Blend, Node }
+import ./flattening { flatten }
 import ./sketch { blended, design_of, faded, group, image, masked, required, text }
 
 fn accepts(layers: [Node], outputs: [List<Int>], blends: [Blend] = []) -> Bool {
-  are_kept(stack.flatten(design_of(layers)), Editor { max_layers: 3, blends }, outputs)
+  are_kept(flatten(design_of(layers)), Editor { max_layers: 3, blends }, outputs)
 }
 
 test "a layer can't be dropped, repeated or invented" {

@@ -1,11 +1,12 @@
 import ./design { Design, Node }
 import ./editor { LayerLimit }
+import ./flattening { flatten }
 import ./sketch {
   adjustment, blended, clipped, design_of, faded, group, hidden, image, masked, ranked, strip, text,
 }
 
 fn prepare_design(source: Design, target: Editor) -> Handoff {
-  flat = stack.flatten(source)
+  flat = flatten(source)
   prepare(source.canvas, flat, target, plan.fit(flat, target))
 }
 
@@ -88,7 +89,7 @@ fn without_hidden(siblings: [Node]) -> List<Node> {
 // Returns the handoff without its list of hidden layers, or the reasons for a refusal.
 fn answer_for(source: Design, target: Editor) -> Text {
   made = prepare_design(source, target) catch refusal {
-    return reasons.for_refusal(refusal, stack.flatten(source), target).join("\n")
+    return reasons.for_refusal(refusal, flatten(source), target).join("\n")
   }
 
   Handoff { ..made, hidden: [] }.to_json()

@@ -1,5 +1,6 @@
 import ./design { Bounds, Node }
 import ./editor { Editor }
+import ./flattening { flatten }
 import ./handoff
 import ./judge { Judge }
 import ./plan
@@ -7,7 +8,7 @@ import ./sketch { blended, clipped, design_of, image, masked, ranked, strip, tex
 
 // The layers are given from the bottom, and the outputs are listed from the top.
 fn listed(layers: [Node]) -> Text {
-  flat = stack.flatten(design_of(layers))
+  flat = flatten(design_of(layers))
   fitted = plan.fit(flat, Editor { max_layers: 12, blends: [:multiply] }, is_text_first: true)
   names = fitted.outputs.map(output => output.map(layer => flat.layers[layer].id).join("+"))
   names.reversed().join(" ")
@@ -66,8 +67,7 @@ test "text passes a layer that it only meets off the canvas" {
 }
 
 test "text passes a render through a gap between its layers" {
-  flat =
-    stack.flatten(design_of([title(), image("left", 0, 10), image("right", 30, 40), image("over")]))
+  flat = flatten(design_of([title(), image("left", 0, 10), image("right", 30, 40), image("over")]))
   expect lift_text(flat, [[0], [1, 2]]) == [[1, 2], [0]]
   expect lift_text(flat, [[0], [1, 2, 3]]) == [[0], [1, 2, 3]]
 }
@@ -97,7 +97,7 @@ test "random designs are listed as the model says, and lose nothing by it" {
   var moved = 0, held_back = 0
   for seed in 0..10_000 {
     source = sketch.random_design(u64(seed), 2 + seed % 11)
-    flat = stack.flatten(source)
+    flat = flatten(source)
     target = Editor { max_layers: 1 + seed % 13, blends: [:multiply, :screen] }
     plain = plan.fit(flat, target) catch _ { continue }
     lifted = plan.fit(flat, target, is_text_first: true)

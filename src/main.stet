@@ -7,6 +7,7 @@ import system
 import ./delivery
 import ./design { Blend, Design }
 import ./editor { Editor, LayerLimit }
+import ./flattening { flatten }
 import ./guarantees
 import ./handoff { Handoff }
 import ./plan
@@ -14,7 +15,6 @@ import ./promises
 import ./reasons
 import ./rescue { Advice }
 import ./revision
-import ./stack
 import ./summary
 
 // Fits a layered design into an editor with few layers, and keeps the important ones editable.
@@ -123,7 +123,7 @@ fn run(options: Options) {
 }
 
 fn hand_off(source: Design, target: Editor, is_text_first: Bool) -> Handoff {
-  flat = stack.flatten(source)
+  flat = flatten(source)
   fitted = plan.fit(flat, target, is_text_first: is_text_first) catch refusal {
     fail refused(reasons.for_refusal(refusal, flat, target))
   }

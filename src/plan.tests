@@ -1,11 +1,12 @@
 import ./design { Node }
 import ./editor { LayerLimit }
+import ./flattening { flatten }
 import ./sketch {
   blended, clipped, design_of, faded, group, image, masked, opaque, ranked, required, text,
 }
 
 fn outputs_of(layers: [Node], max_layers: LayerLimit) -> List<List<Int>> {
-  fit(stack.flatten(design_of(layers)), Editor { max_layers }).outputs
+  fit(flatten(design_of(layers)), Editor { max_layers }).outputs
 }
 
 test "a design that already fits is left as it is" {

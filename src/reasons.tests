@@ -1,10 +1,11 @@
 import ./design { Blend, Node }
+import ./flattening { flatten }
 import ./sketch {
   adjustment, blended, clipped, design_of, faded, group, image, masked, required, text,
 }
 
 fn refusal_of(layers: [Node], blends: [Blend] = []) -> Text {
-  source = stack.flatten(design_of(layers))
+  source = flatten(design_of(layers))
   target = Editor { max_layers: 2, blends }
   _ = plan.fit(source, target) catch refusal {
     return for_refusal(refusal, source, target).join("\n")
@@ -89,7 +90,7 @@ fn is_blamed(owner: Str, reason: Str) -> Bool {
 test "what a reason blames would fuse the layer even with no other effect in the design" {
   var caught = 0
   for seed in 0..35_000 {
-    source = stack.flatten(sketch.random_design(u64(seed), 10))
+    source = flatten(sketch.random_design(u64(seed), 10))
     target = Editor { max_layers: 12, blends: if seed % 2 == 0 { [] } else { [:multiply] } }
     bonds = fusion.fuse(source, target).bonds
     why = Reasons { stack: source, editor: target, bonds }

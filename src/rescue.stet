@@ -2,12 +2,12 @@
 import ./changes { Change }
 import ./design { Design }
 import ./editor { Editor }
+import ./flattening { flatten }
 import ./gentlest
 import ./handoff { Handoff }
 import ./plan
 import ./promises
 import ./reasons
-import ./stack
 
 pub data Advice { changes: List<Change>, revised: Design }
 
@@ -43,7 +43,7 @@ pub fn advise(source: Design, named: [Text], editor: Editor) -> Advice {
 pub fn keeps_wanted(source: Design, named: [Text], made: Handoff) -> Bool {
   claim result == promises.wanted_layers_stay_editable(source, named, made)
 
-  flat = stack.flatten(source)
+  flat = flatten(source)
   for layer in flat.layers {
     if not (layer.is_required or named.has(layer.id)) { continue }
     if not made.editability.any(outcome => outcome.id == layer.id and outcome.state.is_editable) {
@@ -55,7 +55,7 @@ pub fn keeps_wanted(source: Design, named: [Text], made: Handoff) -> Bool {
 }
 
 fn check_names(source: Design, named: [Text]) {
-  flat = stack.flatten(source)
+  flat = flatten(source)
   for id in named {
     if flat.layers.any(layer => layer.id == id) { continue }
     if flat.hidden.has(id) { fail BadName { id, misnaming: :hidden } }
@@ -68,8 +68,7 @@ fn check_names(source: Design, named: [Text]) {
 // Fails if a wanted layer would be rendered even by itself. The search mustn't meet such a layer:
 // if it's clipped to a finish, hiding that would hide it too, and the design would seem to fit.
 fn check_alone(marked: Design) {
-  lost = stack.flatten(marked).layers
-    .filter(layer => layer.is_required and not layer.can_stay_editable())
+  lost = flatten(marked).layers.filter(layer => layer.is_required and not layer.can_stay_editable())
   if lost.is_empty() { return }
 
   fail Hopeless {
@@ -79,7 +78,7 @@ fn check_alone(marked: Design) {
 
 // Whatever is still in the way after the harshest changes is something that none can remove.
 fn check_harshest(harshest: Design, editor: Editor) {
-  flat = stack.flatten(harshest)
+  flat = flatten(harshest)
   plan.check_fit(flat, editor) catch refusal {
     fail Hopeless { reasons: reasons.for_refusal(refusal, flat, editor, blames_opacity: false) }
   }

@@ -1,8 +1,8 @@
 import ./changes
 import ./editor { Editor }
+import ./flattening { flatten }
 import ./rescue
 import ./sketch
-import ./stack
 
 fn rescued(exported: Str) -> Text {
   source = design.parse(exported)
@@ -34,7 +34,7 @@ test "a byte-order mark, deep groups and deeper content are no trouble" {
   }
 
   revised = design.parse(rescued("\u{feff}" + export([node])))
-  layer = stack.flatten(revised).layers[0]
+  layer = flatten(revised).layers[0]
   expect layer.is_required and layer.content?.json() == content
 }
 

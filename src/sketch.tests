@@ -21,6 +21,10 @@ pub fn text(id: Str, left: Int = 0, right: Int = 100) -> Node {
 
 pub fn adjustment(id: Str) -> Node { Node { ..group(id, []), kind: :adjustment } }
 
+pub fn blur(left: Int, right: Int) -> Node {
+  Node { ..adjustment("blur"), bounds: strip(left, right) }
+}
+
 pub fn group(id: Str, layers: [Node]) -> Node {
   Node { id, kind: :group, layers, bounds: none, blend: none, mask: none, content: none }
 }

@@ -1,50 +1,8 @@
+import ./design { Node }
+import ./flattening { flatten }
 import ./judge
 import ./sketch {
-  adjustment, blended, clipped, design_of, faded, group, hidden, image, masked, opaque, strip, text,
-}
-
-test "hiding a group hides its layers, and hiding a base hides what's clipped to it" {
-  stack = flatten(design_of([
-    image("a"),
-    hidden(group("g", [image("b"), group("h", [image("c")])])),
-    clipped(image("d")),
-    group("i", [image("e"), hidden(clipped(image("f")))]),
-  ]))
-
-  expect stack.layers.map(layer => layer.id) == ["a", "e"]
-  expect stack.hidden == ["b", "c", "d", "f"]
-  expect stack.effects.is_empty()
-}
-
-test "the canvas, masks and clipping all narrow where a layer shows" {
-  stack = flatten(design_of([
-    image("a", -50, 500),
-    masked(group("g", [image("b", 10, 60), clipped(image("c", 30, 90))]), strip(0, 40)),
-  ]))
-
-  expect stack.layers.map(layer => (layer.area.left, layer.area.right))
-    == [(0, 100), (10, 40), (30, 40)]
-  expect stack.effects == [Effect { owner: "c", action: :clip, floor: 1, start: 2, end: 3 }]
-  expect stack.fades == [Fade { owner: "g", start: 1, end: 3 }]
-}
-
-test "opacities multiply through groups" {
-  stack = flatten(design_of([faded(0.5, group("g", [faded(0.5, image("a"))]))]))
-  expect stack.layers[0].opacity == 0.25
-}
-
-test "an effect reaches out of a group only if that passes through" {
-  inner = group("g", [image("b"), adjustment("curves")])
-  expect flatten(design_of([image("a"), inner])).effects[0].floor == 0
-  expect flatten(design_of([image("a"), blended(:normal, inner)])).effects[0].floor == 1
-  expect flatten(design_of([image("a"), inner, clipped(image("c"))])).effects[0].floor == 1
-  expect flatten(design_of([image("a"), inner, hidden(clipped(image("c")))])).effects[0].floor == 0
-}
-
-test "a base's blend covers what's clipped to it" {
-  stack = flatten(design_of([image("a"), blended(:screen, image("b")), clipped(image("c"))]))
-  expect stack.effects[1]
-    == Effect { owner: "b", action: :blend(:screen), floor: 0, start: 1, end: 3 }
+  blended, blur, clipped, design_of, faded, group, image, masked, opaque, strip, text,
 }
 
 fn reaches_past(card: Node) -> Bool {
@@ -58,28 +16,6 @@ test "only a layer that hides the whole overlap stops a blend" {
   expect reaches_past(image("card", 20, 30)) and reaches_past(opaque(image("card", 21, 30)))
   expect reaches_past(faded(0.9, group("g", [card]))) and reaches_past(masked(card))
   expect reaches_past(clipped(card)) and reaches_past(blended(:multiply, group("g", [card])))
-}
-
-// Whether the card, from 20 to 30, still hides what's beneath it with these layers above it.
-fn stays_solid(above: [Node]) -> Bool {
-  card: List<Node> = [opaque(image("card", 20, 30))]
-  flatten(design_of(card + above)).solids.has(0)
-}
-
-fn blur(left: Int, right: Int) -> Node { Node { ..adjustment("blur"), bounds: strip(left, right) } }
-
-test "an opaque layer hides nothing once an adjustment lies across its edge" {
-  expect not stays_solid([each(blur(20, 31), blur(29, 40), adjustment("blur"))])
-  expect not stays_solid([group("g", [faded(0.0, blur(19, 30))])])
-  expect stays_solid([each(blur(20, 30), blur(22, 28), blur(30, 40), hidden(blur(0, 100)))])
-}
-
-test "an adjustment softens nothing beyond its mask, its base or its group" {
-  wide = blur(0, 100)
-  expect stays_solid([each(masked(wide, strip(20, 30)), masked(group("g", [wide]), strip(20, 30)))])
-  expect stays_solid([each(clipped(wide), clipped(group("g", [wide])))])
-  expect stays_solid([blended(:normal, group("g", [wide]))])
-  expect stays_solid([image("face"), clipped(wide)])
 }
 
 // Whether the top layer acts on the light. A face from 0 to 20 lies beneath all of these.

@@ -4,7 +4,11 @@ import server/scenarios {
 }
 import ./design { Bounds, Node }
 import ./sketch {
-  adjustment, blended, clipped, faded, group, hidden, image, masked, opaque, required, text,
+  adjustment, blended, clipped, faded, group, hidden, image, masked, opaque, ranked, required,
+  shape, text,
+}
+import ./thumbnails {
+  arrow, face, logo, on_canvas, photo, placed, plate, price, thumbnail, title, whole, words,
 }
 
 const small = """
@@ -33,6 +37,7 @@ const small_summary = """
 const small_handoff: [u8] = embed "../test/small-handoff.json"
 const text_first_handoff: [u8] = embed "../test/text-first-handoff.json"
 const isolate_handoff: [u8] = embed "../test/isolate-handoff.json"
+const graded: Str = embed "../examples/graded.json"
 const volcano: [u8] = embed "../examples/volcano.json"
 
 fn with_tool(scene: fn()) {
@@ -118,44 +123,15 @@ test "two runs at once act as if one ran after the other" with scenarios {
   with_tool(() => check_concurrent("in --out out", "in --blend soft_light --out out"))
 }
 
-test "a damaged design is fitted, refused or rejected" (position: u16, new_byte: u8?)
+test "a damaged design is fitted, rescued, refused or rejected" (position: u16, new_byte: u8?)
     with scenarios {
   var input = copy volcano
   index = Int(position) % input.size
   if new_byte is some(byte) { input[index] = byte } else { input.truncate(index) }
-  with_tool(() => { expect run_command("- -n 6", input: input).exit_code <= 2 })
-}
-
-fn placed(node: Node, priority: Size, x: i32, y: i32, width: u32, height: u32) -> Node {
-  Node { ..node, priority, bounds: Bounds { x, y, width, height } }
-}
-
-fn shape(id: Str) -> Node { Node { ..image(id), kind: :shape } }
-fn whole(id: Str, priority: Size = 0) -> Node { placed(image(id), priority, 0, 0, 1280, 720) }
-fn photo() -> Node { opaque(whole("photo", 3)) }
-fn face() -> Node { placed(image("face"), 9, 780, 90, 500, 630) }
-
-fn plate() -> Node { placed(shape("plate"), 2, 30, 30, 800, 200) }
-
-fn title() -> Node { placed(text("title"), 10, 50, 50, 760, 160) }
-
-fn on_canvas(width: u32, height: u32, layers: [Node]) -> Text {
-  json.encode_deep(Design { canvas: design.Canvas { width, height }, layers }) catch _ {
-    panic("it isn't deep")
-  }
-}
-
-fn thumbnail(layers: [Node]) -> Text { on_canvas(1280, 720, layers) }
-
-fn graded() -> Text {
-  thumbnail([
-    photo(),
-    face(),
-    group("words", [plate(), title()]),
-    placed(image("logo"), 5, 20, 620, 90, 90),
-    adjustment("grade"),
-    blended(:multiply, whole("vignette")),
-  ])
+  with_tool(() => {
+    expect run_command("- -n 6", input).exit_code <= 2
+    expect run_command("- --rescue banner --revised -", input).exit_code <= 2
+  })
 }
 
 const graded_changes = "lower \"grade\" beneath \"words\"\nlower \"vignette\" beneath \"words\"\n"
@@ -179,15 +155,16 @@ const graded_summary = """
 
 test "a rescue prints its changes, and then the revised design's summary" with scenarios {
   with_tool(() => {
-    expect run_command("- --rescue title", input: graded())
+    expect run_command("- --rescue title", input: graded)
       == CommandResult { stdout: "{graded_changes}\n{graded_summary}" }
   })
 }
 
 test "a rescue lists its changes in the order of the design" with scenarios {
+  face_under_words = placed(face(), x: 700, y: 90, width: 580, height: 630)
   input = thumbnail([
     photo(),
-    group("person", [face(), adjustment("curves")]),
+    group("person", [face_under_words, adjustment("curves")]),
     faded(0.95, group("words", [plate(), title(), clipped(whole("gold"))])),
     group("look", [adjustment("grade"), blended(:overlay, whole("grain"))]),
   ])
@@ -220,9 +197,9 @@ test "a rescue mends a design that's refused, and keeps a blend that the editor 
     with scenarios {
   input = thumbnail([
     photo(),
-    blended(:multiply, placed(text("stamp"), 6, 100, 400, 300, 200)),
+    blended(:multiply, ranked(6, placed(text("stamp"), x: 100, y: 400, width: 300, height: 200))),
     blended(:overlay, required(title())),
-    blended(:screen, placed(image("glow"), 0, 600, 100, 400, 300)),
+    blended(:screen, placed(image("glow"), x: 600, y: 100, width: 400, height: 300)),
   ])
   stdout = """
     set "title" to normal blend
@@ -247,8 +224,11 @@ test "a rescue mends a design that's refused, and keeps a blend that the editor 
 }
 
 test "a rescue may need no changes, and naming a layer twice is harmless" with scenarios {
-  input =
-    thumbnail([photo(), title(), blended(:screen, placed(image("glow"), 0, 900, 300, 200, 200))])
+  input = thumbnail([
+    photo(),
+    title(),
+    blended(:screen, placed(image("glow"), x: 900, y: 300, width: 200, height: 200)),
+  ])
   stdout = """
     No changes needed.
 
@@ -269,7 +249,7 @@ test "a rescue may need no changes, and naming a layer twice is harmless" with s
 }
 
 test "a rescue is refused if no changes meet the limit" with scenarios {
-  sticker = placed(image("sticker"), 1, 700, 100, 200, 200)
+  sticker = ranked(1, placed(image("sticker"), x: 700, y: 100, width: 200, height: 200))
   input = thumbnail([photo(), title(), sticker, adjustment("grade")])
   with_tool(() => {
     expect run_command("- --rescue title --max-layers 2", input) == CommandResult {
@@ -281,7 +261,7 @@ test "a rescue is refused if no changes meet the limit" with scenarios {
 
 test "a rescue is only for visible layers, and writes no handoff" with scenarios {
   with_tool(() => {
-    expect run_command("- --rescue words", input: graded())
+    expect run_command("- --rescue words", input: graded)
       == rejection(`--rescue "words" is a group, so name the layers in it`)
     expect run_command("in --rescue title --rescue draft")
       == rejection(`--rescue "draft" is hidden`)
@@ -302,13 +282,13 @@ test "an id in a change can't send commands to the terminal" with scenarios {
 
 test "the revised design is saved or printed, and a plain run of it is as promised" with scenarios {
   with_tool(() => {
-    write_file("design", graded())
+    write_file("design", graded)
     expect run_command("design --rescue title --revised revised")
       == CommandResult { stdout: "{graded_changes}\n{graded_summary}" }
     expect run_command("revised") == CommandResult { stdout: graded_summary }
     expect run_command("design --rescue title --revised -")
       == CommandResult { stdout: read_file("revised") else "" }
-    expect read_file("design") == graded()
+    expect read_file("design") == graded
   })
 }
 
@@ -346,32 +326,8 @@ test "two rescues at once act as if one ran after the other" with scenarios {
   )
 }
 
-test "a damaged design is rescued, refused or rejected" (position: u16, new_byte: u8?)
-    with scenarios {
-  var input = copy volcano
-  index = Int(position) % input.size
-  if new_byte is some(byte) { input[index] = byte } else { input.truncate(index) }
-  with_tool(() => {
-    expect run_command("- --rescue banner --revised -", input).exit_code <= 2
-  })
-}
-
-fn headline() -> Node {
-  content = json.RawJson.read_json(`{"text":"IT ERUPTED"}`)
-  Node { ..placed(text("title"), 10, 50, 50, 700, 160), content }
-}
-
-fn banner() -> Node {
-  group("words", [placed(shape("plate"), 2, 30, 30, 740, 200), headline()])
-}
-
-fn price(priority: Size = 1) -> Node { placed(text("price"), priority, 50, 260, 300, 100) }
-fn arrow() -> Node { placed(shape("arrow"), 4, 500, 400, 200, 140) }
-fn portrait() -> Node { placed(image("face"), 9, 800, 140, 460, 580) }
-fn logo() -> Node { placed(image("logo"), 5, 1160, 20, 100, 100) }
-
 test "text is listed first only with --text-first" with scenarios {
-  input = thumbnail([photo(), headline(), arrow(), price(), logo()])
+  input = thumbnail([photo(), title(), arrow(), price(), logo()])
   plain = """
     Fitted 5 visible layers into 5, with 5 still editable.
 
@@ -402,8 +358,11 @@ test "text is listed first only with --text-first" with scenarios {
 }
 
 test "text comes first from any group" with scenarios {
-  offer = group("offer", [placed(shape("tag"), 1, 30, 250, 340, 120), price(8)])
-  input = thumbnail([photo(), banner(), portrait(), offer, arrow(), logo()])
+  offer = group("offer", [
+    ranked(1, placed(shape("tag"), x: 30, y: 250, width: 340, height: 120)),
+    ranked(8, price()),
+  ])
+  input = thumbnail([photo(), words(), face(), offer, arrow(), logo()])
   stdout = """
     Fitted 8 visible layers into 6, with 5 still editable.
 
@@ -427,9 +386,9 @@ test "text comes first from any group" with scenarios {
 }
 
 test "text that went into a render doesn't come first" with scenarios {
-  gold = clipped(placed(image("gold"), 0, 50, 260, 300, 100))
-  ghost = masked(placed(text("ghost"), 7, 50, 600, 300, 80))
-  input = thumbnail([photo(), headline(), price(), gold, ghost, logo()])
+  gold = clipped(placed(image("gold"), x: 50, y: 260, width: 300, height: 100))
+  ghost = masked(ranked(7, placed(text("ghost"), x: 50, y: 600, width: 300, height: 80)))
+  input = thumbnail([photo(), title(), price(), gold, ghost, logo()])
   stdout = """
     Fitted 6 visible layers into 5, with 3 still editable.
 
@@ -452,7 +411,7 @@ test "text that went into a render doesn't come first" with scenarios {
 }
 
 test "the handoff's document and editability have the text first" with scenarios {
-  input = thumbnail([photo(), faded(0.5, group("words", [headline()])), logo()])
+  input = thumbnail([photo(), faded(0.5, group("words", [title()])), logo()])
   stdout = json.pretty(text_first_handoff.utf8_lossy()) + "\n"
   with_tool(() => {
     expect run_command("- --text-first --out -", input) == CommandResult { stdout }
@@ -460,7 +419,7 @@ test "the handoff's document and editability have the text first" with scenarios
 }
 
 test "with no editable text, --text-first changes nothing" with scenarios {
-  input = thumbnail([photo(), hidden(headline()), portrait(), logo()])
+  input = thumbnail([photo(), hidden(title()), face(), logo()])
   stdout = """
     Fitted 3 visible layers into 3, with 3 still editable.
 
@@ -476,7 +435,7 @@ test "with no editable text, --text-first changes nothing" with scenarios {
 }
 
 test "--text-first doesn't change a refusal" with scenarios {
-  input = thumbnail([photo(), required(headline()), logo()])
+  input = thumbnail([photo(), required(title()), logo()])
   with_tool(() => {
     expect run_command("- -n 1 {each("", "--text-first")}", input) == CommandResult {
       exit_code: 1,
@@ -486,7 +445,7 @@ test "--text-first doesn't change a refusal" with scenarios {
 }
 
 test "--text-first changes a rescue's summary, but not its advice or revision" with scenarios {
-  input = thumbnail([photo(), portrait(), banner(), logo(), adjustment("grade")])
+  input = thumbnail([photo(), face(), words(), logo(), adjustment("grade")])
   stdout = """
     lower "grade" beneath "words"
 
@@ -511,9 +470,12 @@ test "--text-first changes a rescue's summary, but not its advice or revision" w
   })
 }
 
-fn square(node: Node, x: i32 = 10) -> Node { placed(node, 0, x, 10, 20, 20) }
-fn background(width: u32) -> Node { opaque(placed(image("bg"), 0, 0, 0, width, 40)) }
-fn blur() -> Node { placed(adjustment("blur"), 0, 0, 0, 40, 40) }
+fn square(node: Node, x: i32 = 10) -> Node { placed(node, x, y: 10, width: 20, height: 20) }
+fn background(width: u32) -> Node { opaque(placed(image("bg"), x: 0, y: 0, width, height: 40)) }
+
+fn blur() -> Node {
+  placed(adjustment("blur"), x: 0, y: 0, width: 40, height: 40)
+}
 
 test "a plate is rendered with the opaque photo whose edge a blur softens" with scenarios {
   inset = group("inset", [square(shape("plate")), opaque(square(image("photo"))), blur()])
@@ -557,12 +519,12 @@ test "one pixel past a photo's edge softens it, but not if that's off the canvas
   left = group("left", [
     square(shape("plate1"), 0),
     opaque(square(image("photo1"), 0)),
-    placed(adjustment("curves1"), 0, -5, 10, 25, 20),
+    placed(adjustment("curves1"), x: -5, y: 10, width: 25, height: 20),
   ])
   right = group("right", [
     square(shape("plate2"), 60),
     opaque(square(image("photo2"), 60)),
-    placed(adjustment("curves2"), 0, 60, 10, 21, 20),
+    placed(adjustment("curves2"), x: 60, y: 10, width: 21, height: 20),
   ])
   stdout = """
     Fitted 7 visible layers into 4, with 2 still editable.
@@ -587,7 +549,7 @@ test "one pixel past a photo's edge softens it, but not if that's off the canvas
 
 test "a light beside a face is rendered with the blur that spreads it onto the face"
     with scenarios {
-  rim = clipped(group("rim", [placed(shape("light"), 0, 20, 0, 10, 40), blur()]))
+  rim = clipped(group("rim", [placed(shape("light"), x: 20, y: 0, width: 10, height: 40), blur()]))
   stdout = """
     Fitted 3 visible layers into 1, with 0 still editable.
 
@@ -600,14 +562,17 @@ test "a light beside a face is rendered with the blur that spreads it onto the f
     blur   priority 0  fused: "blur" adjusts "light"
 
     """
-  input = on_canvas(40, 40, [placed(image("face"), 0, 0, 0, 20, 40), rim])
+  input = on_canvas(40, 40, [placed(image("face"), x: 0, y: 0, width: 20, height: 40), rim])
   with_tool(() => { expect run_command("-", input) == CommandResult { stdout } })
 }
 
 fn shadowed_title(gold: Node) -> Text {
-  shadow = blended(:multiply, placed(shape("shadow"), 0, 40, 40, 620, 180))
-  words = group("words", [shadow, placed(text("title"), 9, 50, 50, 600, 160)])
-  thumbnail([opaque(whole("bg")), words, clipped(gold)])
+  shadow = blended(:multiply, placed(shape("shadow"), x: 40, y: 40, width: 620, height: 180))
+  lettering = group("words", [
+    shadow,
+    ranked(9, placed(text("title"), x: 50, y: 50, width: 600, height: 160)),
+  ])
+  thumbnail([opaque(whole("bg")), lettering, clipped(gold)])
 }
 
 const shadowed_summary = """
@@ -640,14 +605,20 @@ test "a clipped layer that a rescue hides doesn't take a blend away" with scenar
 
 test "a collage of 40 photos and 50 bits of tape is planned at once" with scenarios {
   var layers: List<Node> = [
-    placed(image("left"), 0, 0, 0, 100, 720),
-    placed(text("title"), 9, 50, 670, 1100, 50),
-    placed(image("right"), 0, 1100, 0, 100, 720),
+    placed(image("left"), x: 0, y: 0, width: 100, height: 720),
+    ranked(9, placed(text("title"), x: 50, y: 670, width: 1100, height: 50)),
+    placed(image("right"), x: 1100, y: 0, width: 100, height: 720),
   ]
   for row in 0..10 {
     for column in 0..4 {
       layers.push(
-        placed(image("photo{row}-{column}"), 0, i32(100 + column * 250), i32(row * 66), 250, 66)
+        placed(
+          image("photo{row}-{column}"),
+          x: i32(100 + column * 250),
+          y: i32(row * 66),
+          width: 250,
+          height: 66,
+        )
       )
     }
   }
@@ -655,7 +626,9 @@ test "a collage of 40 photos and 50 bits of tape is planned at once" with scenar
   for row in 0..10 {
     for column in 0..5 {
       tape = blended(:multiply, image("tape{row}-{column}"))
-      layers.push(placed(tape, 0, i32(90 + column * 250), i32(row * 66 + 10), 20, 20))
+      layers.push(
+        placed(tape, x: i32(90 + column * 250), y: i32(row * 66 + 10), width: 20, height: 20)
+      )
     }
   }
 
@@ -678,14 +651,14 @@ test "a collage of 40 photos and 50 bits of tape is planned at once" with scenar
 
 test "a sheet of 20 cards is refused at once" with scenarios {
   card = [
-    placed(image("a"), 0, 0, 0, 100, 20),
-    placed(image("b"), 0, 0, 60, 100, 20),
-    placed(required(text("t")), 0, 0, 10, 20, 30),
-    placed(required(text("u")), 0, 80, 40, 20, 30),
-    placed(image("c"), 0, 0, 30, 20, 20),
-    placed(image("d"), 0, 80, 30, 20, 20),
-    placed(blended(:multiply, image("m")), 0, 0, 45, 20, 25),
-    placed(blended(:multiply, image("n")), 0, 80, 10, 20, 25),
+    placed(image("a"), x: 0, y: 0, width: 100, height: 20),
+    placed(image("b"), x: 0, y: 60, width: 100, height: 20),
+    placed(required(text("t")), x: 0, y: 10, width: 20, height: 30),
+    placed(required(text("u")), x: 80, y: 40, width: 20, height: 30),
+    placed(image("c"), x: 0, y: 30, width: 20, height: 20),
+    placed(image("d"), x: 80, y: 30, width: 20, height: 20),
+    placed(blended(:multiply, image("m")), x: 0, y: 45, width: 20, height: 25),
+    placed(blended(:multiply, image("n")), x: 80, y: 10, width: 20, height: 25),
   ]
   var layers = List<Node>()
   for at in 0..20 {
@@ -706,12 +679,16 @@ test "a sheet of 20 cards is refused at once" with scenarios {
 }
 
 test "a render names the group that it has to keep isolated" with scenarios {
-  words = group("words", [
-    blended(:multiply, placed(shape("shadow"), 0, 40, 40, 400, 200)),
-    placed(text("title"), 9, 300, 60, 500, 160),
-    placed(shape("badge"), 0, 700, 40, 300, 200),
+  lettering = group("words", [
+    blended(:multiply, placed(shape("shadow"), x: 40, y: 40, width: 400, height: 200)),
+    ranked(9, placed(text("title"), x: 300, y: 60, width: 500, height: 160)),
+    placed(shape("badge"), x: 700, y: 40, width: 300, height: 200),
   ])
-  input = thumbnail([whole("sky"), words, clipped(placed(image("gold"), 0, 900, 0, 380, 720))])
+  input = thumbnail([
+    whole("sky"),
+    lettering,
+    clipped(placed(image("gold"), x: 900, y: 0, width: 380, height: 720)),
+  ])
   stdout = json.pretty(isolate_handoff.utf8_lossy()) + "\n"
   with_tool(() => {
     expect run_command("- -n 3 --out -", input) == CommandResult { stdout }
@@ -719,8 +696,13 @@ test "a render names the group that it has to keep isolated" with scenarios {
 }
 
 test "text stops beneath the arrow that lies over it, and other text passes both" with scenarios {
-  input =
-    thumbnail([photo(), headline(), placed(shape("arrow"), 0, 700, 180, 200, 140), price(), logo()])
+  input = thumbnail([
+    photo(),
+    title(),
+    placed(arrow(), x: 700, y: 180, width: 200, height: 140),
+    price(),
+    logo(),
+  ])
   stdout = """
     Fitted 5 visible layers into 5, with 5 still editable.
 
@@ -739,10 +721,10 @@ test "text stops beneath the arrow that lies over it, and other text passes both
 
 test "a title that's caught between fused layers is lost, and the summary says why" with scenarios {
   input = thumbnail([
-    whole("sky", 1),
-    placed(text("title"), 9, 50, 50, 700, 160),
-    placed(image("face"), 5, 700, 100, 500, 620),
-    blended(:hue, placed(shape("tint"), 0, 900, 300, 380, 420)),
+    ranked(1, whole("sky")),
+    ranked(9, title()),
+    ranked(5, placed(face(), x: 700, y: 100, width: 500, height: 620)),
+    blended(:hue, placed(shape("tint"), x: 900, y: 300, width: 380, height: 420)),
   ])
   stdout = """
     Fitted 4 visible layers into 1, with 0 still editable.
@@ -763,11 +745,11 @@ test "a title that's caught between fused layers is lost, and the summary says w
 test "a masked image counts as editable, and a faded group fuses only what overlaps"
     with scenarios {
   offer = group("offer", [
-    placed(shape("tag"), 1, 30, 250, 340, 120),
-    price(8),
-    placed(text("date"), 0, 50, 600, 300, 80),
+    ranked(1, placed(shape("tag"), x: 30, y: 250, width: 340, height: 120)),
+    ranked(8, price()),
+    placed(text("date"), x: 50, y: 600, width: 300, height: 80),
   ])
-  input = thumbnail([whole("photo"), required(masked(portrait())), faded(0.8, offer)])
+  input = thumbnail([whole("photo"), required(masked(face())), faded(0.8, offer)])
   stdout = """
     Fitted 5 visible layers into 4, with 3 still editable.
 
@@ -787,11 +769,15 @@ test "a masked image counts as editable, and a faded group fuses only what overl
 }
 
 test "a rescue hides a shadow that would get out once the clipped gold is hidden" with scenarios {
-  words = group("words", [
-    blended(:multiply, placed(shape("shadow"), 0, 40, 100, 900, 200)),
-    required(placed(text("date"), 0, 700, 150, 200, 100)),
+  lettering = group("words", [
+    blended(:multiply, placed(shape("shadow"), x: 40, y: 100, width: 900, height: 200)),
+    required(placed(text("date"), x: 700, y: 150, width: 200, height: 100)),
   ])
-  input = thumbnail([placed(text("title"), 0, 50, 50, 600, 160), words, clipped(whole("gold"))])
+  input = thumbnail([
+    placed(text("title"), x: 50, y: 50, width: 600, height: 160),
+    lettering,
+    clipped(whole("gold")),
+  ])
   stdout = """
     hide "shadow"
     hide "gold"

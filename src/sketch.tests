@@ -19,6 +19,8 @@ pub fn text(id: Str, left: Int = 0, right: Int = 100) -> Node {
   Node { ..image(id, left, right), kind: :text }
 }
 
+pub fn shape(id: Str) -> Node { Node { ..image(id), kind: :shape } }
+
 pub fn adjustment(id: Str) -> Node { Node { ..group(id, []), kind: :adjustment } }
 
 pub fn blur(left: Int, right: Int) -> Node {

@@ -4,14 +4,10 @@ import ./flattening { flatten }
 import ./sketch {
   adjustment, blended, clipped, design_of, faded, group, hidden, image, masked, ranked, strip, text,
 }
-
-fn prepare_design(source: Design, target: Editor) -> Handoff {
-  flat = flatten(source)
-  prepare(source.canvas, flat, target, plan.fit(flat, target))
-}
+import ./stages
 
 fn handoff_of(layers: [Node], max_layers: LayerLimit = 12, blends: [Blend] = []) -> Handoff {
-  prepare_design(design_of(layers), Editor { max_layers, blends })
+  stages.run(design_of(layers), Editor { max_layers, blends }).handoff
 }
 
 test "a kept layer has its own bounds and content, and its group's opacity" {
@@ -69,7 +65,7 @@ test "the largest canvas and bounds don't overflow" {
     layers: [huge, adjustment("curves")],
   }
 
-  expect prepare_design(source, Editor { max_layers: Int.max_value() }).renders[0].bounds
+  expect stages.run(source, Editor { max_layers: Int.max_value() }).handoff.renders[0].bounds
     == Bounds { x: 0, y: 0, width: most, height: most }
 }
 
@@ -88,7 +84,7 @@ fn without_hidden(siblings: [Node]) -> List<Node> {
 
 // Returns the handoff without its list of hidden layers, or the reasons for a refusal.
 fn answer_for(source: Design, target: Editor) -> Text {
-  made = prepare_design(source, target) catch refusal {
+  made = stages.run(source, target).handoff catch refusal {
     return reasons.for_refusal(refusal, flatten(source), target).join("\n")
   }
 

@@ -1,16 +1,16 @@
 import ./design { Bounds, Node }
 import ./editor { Editor }
 import ./flattening { flatten }
-import ./handoff
 import ./judge { Judge }
-import ./plan
 import ./sketch { blended, clipped, design_of, image, masked, ranked, strip, text }
+import ./stages
 
 // The layers are given from the bottom, and the outputs are listed from the top.
 fn listed(layers: [Node]) -> Text {
-  flat = flatten(design_of(layers))
-  fitted = plan.fit(flat, Editor { max_layers: 12, blends: [:multiply] }, is_text_first: true)
-  names = fitted.outputs.map(output => output.map(layer => flat.layers[layer].id).join("+"))
+  target = Editor { max_layers: 12, blends: [:multiply] }
+  lifted = stages.run(design_of(layers), target, is_text_first: true)
+  names =
+    lifted.plan.outputs.map(output => output.map(layer => lifted.stack.layers[layer].id).join("+"))
   names.reversed().join(" ")
 }
 
@@ -97,24 +97,23 @@ test "random designs are listed as the model says, and lose nothing by it" {
   var moved = 0, held_back = 0
   for seed in 0..10_000 {
     source = sketch.random_design(u64(seed), 2 + seed % 11)
-    flat = flatten(source)
     target = Editor { max_layers: 1 + seed % 13, blends: [:multiply, :screen] }
-    plain = plan.fit(flat, target) catch _ { continue }
-    lifted = plan.fit(flat, target, is_text_first: true)
+    plain = stages.run(source, target) catch _ { continue }
+    lifted = stages.run(source, target, is_text_first: true)
     rules = judge.judge_of(source)
-    expect lifted.outputs == deal(rules, plain.outputs)
-    expect rules.allows(target, lifted.outputs)
+    expect lifted.plan.outputs == deal(rules, plain.plan.outputs)
+    expect rules.allows(target, lifted.plan.outputs)
 
-    before = handoff.prepare(source.canvas, flat, target, plain)
-    after = handoff.prepare(source.canvas, flat, target, lifted)
+    before = plain.handoff
+    after = lifted.handoff
     expect after.renders == before.renders and after.is_best == before.is_best
     expect after.document.layers.sorted_by(layer => layer.id[..])
       == before.document.layers.sorted_by(layer => layer.id[..])
     expect after.editability.sorted_by(outcome => outcome.id[..])
       == before.editability.sorted_by(outcome => outcome.id[..])
 
-    if lifted.outputs != plain.outputs { moved += 1 }
-    if not lifted.outputs.map(output => rules.is_text(output)).is_sorted() { held_back += 1 }
+    if lifted.plan.outputs != plain.plan.outputs { moved += 1 }
+    if not lifted.plan.outputs.map(output => rules.is_text(output)).is_sorted() { held_back += 1 }
   }
 
   expect moved > 1_000 and held_back > 1_000

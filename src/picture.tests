@@ -4,10 +4,9 @@ import json
 import random
 import ./design { Blend, Bounds, Design, Node }
 import ./editor { Editor }
-import ./flattening { flatten }
 import ./handoff { Handoff, Render }
-import ./plan
 import ./sketch
+import ./stages
 
 // A shade of gray, multiplied by its alpha.
 data Pixel { shade: F64 = 0.0, alpha: F64 = 0.0 }
@@ -197,9 +196,8 @@ fn expect_same_picture(source: Design, seed: Int, look: Look, is_text_first: Boo
   target = Editor { max_layers: 1 + seed % 7, blends: if seed % 3 == 0 { [] } else { [:multiply] } }
 
   // The proofs begin after the JSON is read and end before it's written, so both are included here.
-  flat = flatten(design.parse(json.encode_deep(source)))
-  fitted = plan.fit(flat, target, is_text_first: is_text_first) catch _ { return false }
-  prepared = handoff.prepare(source.canvas, flat, target, fitted)
+  reread = design.parse(json.encode_deep(source))
+  prepared = stages.run(reread, target, is_text_first).handoff catch _ { return false }
   made = json.decode_strict<Handoff>(prepared.to_json())
   expect made == prepared
 

@@ -1,16 +1,12 @@
 import ./editor { Editor }
-import ./flattening { flatten }
-import ./plan
 import ./sketch
+import ./stages
 
 test "the summary names each layer that lost anything once, with the most important first" {
   var losses = 0
   for seed in 0..500 {
     source = sketch.random_design(u64(seed), 8)
-    flat = flatten(source)
-    target = Editor { max_layers: 1 + seed % 8 }
-    fitted = plan.fit(flat, target) catch _ { continue }
-    made = handoff.prepare(source.canvas, flat, target, fitted)
+    made = stages.run(source, Editor { max_layers: 1 + seed % 8 }).handoff catch _ { continue }
 
     (_, section) = describe(made).cut_text("Editability lost:\n")
     rows = (section else "").lines().map(line => line.words().list())

@@ -160,7 +160,7 @@ test "advice is allowed and true, and any gentler change fails" {
 fn nested_design(seed: u64) -> Design {
   var rng = random.new(seed), layers = List<Node>()
   for depth in 0..=1 + rng.below(3) {
-    drawn = sketch.random_adjusted_design(rng.next(), 5, clipping_share: 0.0)
+    drawn = sketch.random_design(rng.next(), 5, sketch.many_adjustments, clipping_share: 0.0)
     own = shown_layers(drawn.layers).map(node => Node { ..node, id: "{node.id}-{depth}" })
     var outer = copy own.first_items(1 + rng.below(2))
     if depth > 0 {
@@ -173,7 +173,7 @@ fn nested_design(seed: u64) -> Design {
     layers = outer
   }
 
-  Design { ..sketch.random_design(seed, 0), layers }
+  Design { canvas: sketch.tiny_canvas, layers }
 }
 
 test "advice is gentlest to the first id and so on, though clipping isolates groups" {

@@ -94,7 +94,8 @@ fn answer_for(source: Design, target: Editor) -> Text {
 test "hiding anything gives the same answer as deleting it" {
   blends: List<Blend> = each([], [:multiply, :screen])
   for seed in 0..10_000 {
-    source = sketch.random_adjusted_design(u64(seed), 2 + seed % 11, clipping_share: 0.4)
+    source =
+      sketch.random_design(u64(seed), 2 + seed % 11, sketch.many_adjustments, clipping_share: 0.4)
     target = Editor { max_layers: 1 + seed % 7, blends }
     deleted = Design { ..source, layers: without_hidden(source.layers) }
     expect answer_for(source, target) == answer_for(deleted, target)

@@ -242,7 +242,7 @@ test "the handoff looks the same even if every adjustment is a blur" {
   clipping_share = each(0.1, 0.6)
   var fitted = 0
   for seed in 0..20_000 {
-    source = sketch.random_adjusted_design(u64(seed), 2 + seed % 11, clipping_share)
+    source = sketch.random_design(u64(seed), 2 + seed % 11, sketch.many_adjustments, clipping_share)
     if expect_same_picture(source, seed, :blur) { fitted += 1 }
   }
 

@@ -40,21 +40,31 @@ pub fn hidden(node: Node) -> Node { Node { ..node, visible: false } }
 pub fn opaque(node: Node) -> Node { Node { ..node, opaque: true } }
 pub fn required(node: Node) -> Node { Node { ..node, required: true } }
 
-// A design with this many layers, which uses every feature. Few pixels and few priorities make for
-// many overlaps and ties. `busyness` is the chance that a node has each feature.
-pub fn random_design(seed: u64, layer_count: Int) -> Design {
-  var rng = random.new(seed)
-  busyness = 0.3 * rng.float()
-  Sketcher { rng, busyness, adjustment_share: busyness / 2.0, clipping_share: busyness }.design(
-    layer_count
-  )
-}
+// So few pixels make for many overlaps.
+pub const tiny_canvas = Canvas { width: 6, height: 2 }
 
-// The same, but with enough adjustments that they often meet opaque layers and clipped groups.
-pub fn random_adjusted_design(seed: u64, layer_count: Int, clipping_share: F64) -> Design {
+// With this share of adjustments, they often meet opaque layers and clipped groups.
+pub const many_adjustments = 0.25
+
+// A design with this many layers, which uses every feature, and has so few priorities that many
+// tie. Its busyness is the chance that a node has each feature, unless that feature's share is
+// given.
+pub fn random_design(
+  seed: u64,
+  layer_count: Int,
+  adjustment_share: F64? = none,
+  clipping_share: F64? = none,
+) -> Design {
   var rng = random.new(seed)
   busyness = 0.3 * rng.float()
-  Sketcher { rng, busyness, adjustment_share: 0.25, clipping_share }.design(layer_count)
+  var sketcher = Sketcher {
+    rng,
+    busyness,
+    adjustment_share: adjustment_share else (busyness / 2.0),
+    clipping_share: clipping_share else busyness,
+  }
+
+  Design { canvas: tiny_canvas, layers: sketcher.siblings(layer_count) }
 }
 
 data Sketcher {
@@ -63,10 +73,6 @@ data Sketcher {
   adjustment_share: F64,
   clipping_share: F64,
   nodes_made: Int = 0,
-}
-
-fn Sketcher.design(take self, layer_count: Int) -> Design {
-  Design { canvas: Canvas { width: 6, height: 2 }, layers: @siblings(layer_count) }
 }
 
 fn Sketcher.siblings(edit self, layer_count: Int) -> List<Node> {

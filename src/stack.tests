@@ -58,7 +58,7 @@ test "in larger designs too, layers overlap and act on each other just where the
   is_adjusted = each(false, true)
   for seed in 0..3_000 {
     source = if is_adjusted {
-      sketch.random_adjusted_design(u64(seed), 14, 0.6)
+      sketch.random_design(u64(seed), 14, sketch.many_adjustments, clipping_share: 0.6)
     } else {
       sketch.random_design(u64(seed), 14)
     }

@@ -11,20 +11,17 @@ from pathlib import Path
 
 sys.dont_write_bytecode = True
 sys.path.append(str(Path(__file__).parent.parent / "test"))
+from scatter import scattered_layer, thumbnail
 from taped import taped_grid
 
 
 def scattered(count, priorities, multiply_share, largest, seed):
     rng = random.Random(seed)
     layers = [{
-        "id": str(index),
-        "kind": rng.choice(["text", "image", "shape"]),
-        "bounds": {"x": rng.randrange(1200), "y": rng.randrange(700),
-                   "width": rng.randrange(10, largest), "height": rng.randrange(10, largest // 2)},
-        "priority": rng.randrange(priorities),
+        **scattered_layer(rng, str(index), priorities, largest),
         "blend": "multiply" if rng.random() < multiply_share else "normal",
     } for index in range(count)]
-    return json.dumps({"canvas": {"width": 1280, "height": 720}, "layers": layers}).encode()
+    return json.dumps(thumbnail(layers)).encode()
 
 
 def seconds(design):

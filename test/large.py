@@ -5,21 +5,19 @@ import os
 import random
 import subprocess
 
+from scatter import WHOLE_CANVAS, scattered_layer, thumbnail
+
 
 def make_design(count, seed, blend_share):
     rng = random.Random(seed)
-    layers = [{"id": "0", "kind": "image", "bounds": {"x": 0, "y": 0, "width": 1280, "height": 720}}]
+    layers = [{"id": "0", "kind": "image", "bounds": WHOLE_CANVAS}]
     for index in range(1, count):
         layers.append({
-            "id": str(index),
-            "kind": rng.choice(["text", "image", "shape"]),
-            "bounds": {"x": rng.randrange(1200), "y": rng.randrange(700),
-                       "width": rng.randrange(10, 400), "height": rng.randrange(10, 200)},
-            "priority": rng.randrange(10),
+            **scattered_layer(rng, str(index), priorities=10),
             "visible": rng.random() < 0.95,
             "blend": rng.choice(["multiply", "screen"]) if rng.random() < blend_share else "normal",
         })
-    return {"canvas": {"width": 1280, "height": 720}, "layers": layers}
+    return thumbnail(layers)
 
 
 def overlap(first, second):

@@ -6,28 +6,25 @@ import random
 import subprocess
 from pathlib import Path
 
-CANVAS = {"x": 0, "y": 0, "width": 1280, "height": 720}
+from scatter import WHOLE_CANVAS, scattered_layer, thumbnail
+
 SECONDS = 20  # They take about a second at most, and this leaves room for a slow, busy machine.
 
 
 def make_design(seed, content_bytes):
     """The finishes are on top and the title is near the bottom, so that nearly every place is tried."""
     rng = random.Random(seed)
-    layers = [{"id": name, "kind": "image", "bounds": CANVAS} for name in ("photo", "title")]
+    layers = [{"id": name, "kind": "image", "bounds": WHOLE_CANVAS} for name in ("photo", "title")]
     for index in range(78):
         layers.append({
-            "id": f"layer-{index}",
-            "kind": rng.choice(["text", "image", "shape"]),
-            "bounds": {"x": rng.randrange(1200), "y": rng.randrange(700),
-                       "width": rng.randrange(10, 400), "height": rng.randrange(10, 200)},
-            "priority": rng.randrange(100),
+            **scattered_layer(rng, f"layer-{index}", priorities=100),
             "opaque": rng.random() < 0.5,
             "content": "x" * content_bytes,
         })
     for index in range(20):
         look = rng.choice([{"kind": "adjustment"}, {"blend": "multiply"}, {"blend": "screen"}])
-        layers.append({"id": f"finish-{index}", "kind": "image", "bounds": CANVAS, **look})
-    return {"canvas": {"width": 1280, "height": 720}, "layers": layers}
+        layers.append({"id": f"finish-{index}", "kind": "image", "bounds": WHOLE_CANVAS, **look})
+    return thumbnail(layers)
 
 
 def run(*arguments):

@@ -1,5 +1,5 @@
-// Counts blends that will have to stand apart, without choosing which. That lets the search give up
-// on a hopeless guess.
+// Counts blends that will have to stand apart, without choosing which. That lets the search skip a
+// hopeless guess.
 //
 // A chain goes up from a unit to one that lies on it, or down from a blend to its backdrop. While
 // its blends are fused, it never comes to a lower slot. So a chain that has to end lower than it
